@@ -1,0 +1,237 @@
+// Reads a team's file. README.md describes the format.
+import unicode
+import ./team { Condition, Machine, Minutes, Mistake, Pattern, Requirement, Setting, Team }
+
+const default_change_minutes: Minutes = 1
+const default_test_minutes: Minutes = 30
+
+type Keyword = setting | forbidden | required | machine | testing
+
+data Line { number: Int, keyword: Keyword, rest: Str }
+
+// What's wrong with the line that's being read.
+data Problem { message: Text }
+
+pub fn read_team(text: Str) -> Team {
+  // The settings are read first, so that a line can name one that's declared below it.
+  lines = split_lines(text).sorted_by(line => line.keyword != :setting)
+  if lines.filter(line => line.keyword == :testing).get(1) is some(second) {
+    fail Mistake { line_number: second.number, message: "the testing time is given twice" }
+  }
+
+  var team = Team { test_minutes: default_test_minutes }
+  for line in lines {
+    add_line(edit team, line) catch problem {
+      fail Mistake { line_number: line.number, message: problem.message }
+    }
+  }
+
+  if team.settings.size < 2 {
+    fail Mistake { line_number: none, message: "it takes at least two settings to make a pair" }
+  }
+
+  if team.machines.is_empty() {
+    fail Mistake {
+      line_number: none,
+      message: "nobody has a machine, so add a line such as \"machine Ann / Laptop\"",
+    }
+  }
+
+  team
+}
+
+fn keyword_named(word: Str) -> Keyword? {
+  match word.lower_ascii() {
+    "setting" => :setting
+    "forbid" => :forbidden
+    "require" => :required
+    "machine" => :machine
+    "testing" => :testing
+    else => none
+  }
+}
+
+// Leaves out blank lines and comments.
+fn split_lines(text: Str) -> List<Line> {
+  var lines = List<Line>()
+  for index, whole in text.trim_prefix("\u{feff}").lines() {
+    content = unicode.trim(without_comment(whole))
+    if content.is_empty() { continue }
+    (word, rest) = unicode.split_prefix_where(content, c => not c.is_space())
+    keyword = keyword_named(word) else fail Mistake {
+      line_number: index + 1,
+      message: "a line starts with setting, forbid, require, machine or testing, not \"{word}\"",
+    }
+
+    lines.push(Line { number: index + 1, keyword, rest: unicode.trim(rest) })
+  }
+
+  lines
+}
+
+// Inside a line, a comment's # has to stand alone, since Windows has a theme "High Contrast #1".
+fn without_comment(line: Str) -> Str {
+  if unicode.trim(line).starts_with("#") { return "" }
+  for at, byte in line.bytes {
+    is_alone =
+      byte == '#' and line[at - 1].is_space() and (at + 1 == line.size or line[at + 1].is_space())
+    if is_alone { return line[..at] }
+  }
+
+  line
+}
+
+fn add_line(edit team: Team, line: Line) {
+  match line.keyword {
+    :setting => add_setting(edit team, line.rest)
+    :forbidden => team.forbidden.push(read_pattern(team.settings, line.rest))
+    :required => team.required.push(read_requirement(team.settings, line))
+    :machine => add_machine(edit team, line.rest)
+    :testing => {
+      team.test_minutes = read_minutes(line.rest)
+      if team.test_minutes == 0 { fail Problem { message: "testing takes at least 1 min" } }
+    }
+  }
+}
+
+// Reads "Browser (5 min): Edge, Firefox".
+fn add_setting(edit team: Team, text: Str) {
+  (heading, some(listed)) = text.cut(':')
+    else fail Problem { message: "expected a colon, as in \"setting Browser: Edge, Firefox\"" }
+
+  (written_name, time) = heading.cut('(')
+  name = read_name(written_name, "a setting")
+  if team.settings.any(setting => is_same_name(setting.name, name)) {
+    fail Problem { message: "the setting \"{name}\" is listed twice" }
+  }
+
+  var change_minutes = default_change_minutes
+  if time is some(after_bracket) {
+    inside = unicode.trim(after_bracket).strip_suffix(")")
+      else fail Problem { message: "expected a time just before the colon, as in \"(5 min):\"" }
+
+    change_minutes = read_minutes(inside)
+  }
+
+  var options = List<Text>(), keys = Set<Text>()
+  for written in listed.split(',') {
+    option = read_name(written, "an option")
+    if not keys.add(unicode.name_key(option)) {
+      fail Problem { message: "the option \"{option}\" is listed twice" }
+    }
+
+    options.push(option)
+  }
+
+  team.settings.push(Setting { name, options, change_minutes })
+}
+
+// Reads "Ann / Laptop: System = Windows", where the conditions are optional.
+fn add_machine(edit team: Team, text: Str) {
+  (heading, conditions) = text.cut(':')
+  (written_tester, some(written_name)) = heading.cut('/')
+    else fail Problem { message: "expected a tester and a machine, as in \"machine Ann / Laptop\"" }
+
+  tester_name = read_name(written_tester, "a tester")
+  name = read_name(written_name, "a machine")
+  runs: Pattern = if conditions is some(listed) { read_pattern(team.settings, listed) } else { [] }
+
+  tester = find_name(team.testers, tester_name) else team.testers.size
+  if tester == team.testers.size { team.testers.push(tester_name) }
+  if team.machines.any(machine => machine.tester == tester and is_same_name(machine.name, name)) {
+    fail Problem { message: "the machine \"{tester_name} / {name}\" is listed twice" }
+  }
+
+  team.machines.push(Machine { tester, name, runs })
+}
+
+fn read_requirement(settings: [Setting], line: Line) -> Requirement {
+  // "Edge | Firefox" could mean either of them or both, so we don't guess.
+  if line.rest.contains("|") or line.rest.contains("!=") {
+    fail Problem { message: "a required setup can't use | or !=, so write a line for each setup" }
+  }
+
+  Requirement { line_number: line.number, pattern: read_pattern(settings, line.rest) }
+}
+
+// Reads "Reader = NVDA | JAWS, System != Windows".
+fn read_pattern(settings: [Setting], text: Str) -> Pattern {
+  var pattern = List<Condition>()
+  for written in text.split(',') {
+    condition = read_condition(settings, written)
+    if pattern.any(earlier => earlier.setting == condition.setting) {
+      name = settings[condition.setting].name
+      fail Problem { message: "\"{name}\" is named twice, but a setup has only one of its options" }
+    }
+
+    pattern.push(condition)
+  }
+
+  pattern
+}
+
+fn read_condition(settings: [Setting], text: Str) -> Condition {
+  (left, some(right)) = text.cut('=')
+    else fail Problem { message: "expected \"SETTING = OPTION\", not \"{unicode.trim(text)}\"" }
+
+  is_negated = left.ends_with("!")
+  name = read_name(left.trim_suffix("!"), "a setting")
+  position = settings.find_where(setting => is_same_name(setting.name, name))
+    else fail Problem { message: "there's no setting called \"{name}\"" }
+
+  setting = settings[position]
+  var is_named = List.filled(setting.options.size, false)
+  for written in right.split('|') { is_named[read_option(setting, written)] = true }
+
+  var options = List<Int>()
+  for option, was_named in is_named {
+    if was_named != is_negated { options.push(option) }
+  }
+
+  if options.is_empty() {
+    fail Problem { message: "this leaves \"{name}\" with no option" }
+  }
+
+  Condition { setting: position, options }
+}
+
+fn read_option(setting: Setting, text: Str) -> Size {
+  name = read_name(text, "an option")
+  find_name(setting.options, name) else fail Problem {
+    message: "\"{setting.name}\" has no option \"{name}\", only {setting.options.join(", ")}",
+  }
+}
+
+// Reads "5 min".
+fn read_minutes(text: Str) -> Minutes {
+  written = unicode.trim(text)
+  if written.strip_suffix("min") is some(digits) and digits.trim().to_u64() is some(number) {
+    return Minutes.of(number) else fail Problem { message: "\"{written}\" is too long a time" }
+  }
+
+  fail Problem { message: "expected whole minutes, as in \"5 min\", not \"{written}\"" }
+}
+
+// Each run of white space becomes one space. `kind` says what the name is of, for messages.
+fn read_name(text: Str, kind: Str) -> Text {
+  name = unicode.words(text).join(" ")
+  if name.is_empty() { fail Problem { message: "the name of {kind} is missing" } }
+  for c in name.chars {
+    if c is ',' | '|' | '=' {
+      fail Problem { message: "the name of {kind} can't contain \"{c}\", as \"{name}\" does" }
+    }
+
+    if c.is_unsafe_to_print() {
+      fail Problem { message: "the name of {kind} can't contain a control character" }
+    }
+  }
+
+  name
+}
+
+fn is_same_name(a: Str, b: Str) -> Bool { unicode.name_key(a) == unicode.name_key(b) }
+
+fn find_name(names: [Text], wanted: Str) -> Size? {
+  key = unicode.name_key(wanted)
+  names.find_where(name => unicode.name_key(name) == key)
+}

@@ -1,0 +1,103 @@
+const two_settings = "setting System: Windows, macOS, Linux\nsetting Reader: NVDA, VoiceOver\n"
+
+fn mistake_in(text: Str) -> Text {
+  _ = read_team(text) catch mistake { return "{mistake.line_number else 0}: {mistake.message}" }
+  "no mistake"
+}
+
+fn mistake_on_line_3(line: Str) -> Text { mistake_in("{two_settings}{line}\nmachine Ann / PC") }
+
+test "reads every kind of line, in any order" {
+  team = read_team("""
+    # Our team
+    forbid Reader = NVDA, System != Windows
+    setting System (45 min): Windows, macOS, Linux  # slow to change
+    setting Reader: NVDA, VoiceOver
+
+    require Reader = VoiceOver
+    machine Ann / Laptop: System = Linux | Windows
+    machine Bo / Mac
+    machine ann / Desktop: System != macOS | Linux
+    testing 20 min
+    """)
+
+  expect team == Team {
+    settings: [
+      Setting { name: "System", options: ["Windows", "macOS", "Linux"], change_minutes: 45 },
+      Setting { name: "Reader", options: ["NVDA", "VoiceOver"], change_minutes: 1 },
+    ],
+    forbidden: [
+      [Condition { setting: 1, options: [0] }, Condition { setting: 0, options: [1, 2] }],
+    ],
+    required: [Requirement { line_number: 6, pattern: [Condition { setting: 1, options: [1] }] }],
+    testers: ["Ann", "Bo"],
+    machines: [
+      Machine { tester: 0, name: "Laptop", runs: [Condition { setting: 0, options: [0, 2] }] },
+      Machine { tester: 1, name: "Mac", runs: [] },
+      Machine { tester: 0, name: "Desktop", runs: [Condition { setting: 0, options: [0] }] },
+    ],
+    test_minutes: 20,
+  }
+}
+
+test "names match whatever their case and spacing, in a file from Notepad" {
+  team = read_team(
+    "\u{feff}setting Thème: High Contrast #1, 4.5:1\r\nSetting\tB: x\r\n"
+      + "machine A / PC: THÈME=high  contrast\t#1\r\n"
+  )
+
+  expect team.settings[0].options == ["High Contrast #1", "4.5:1"]
+  expect team.machines[0].runs == [Condition { setting: 0, options: [0] }]
+}
+
+test "says what's wrong with a setting" {
+  expect mistake_on_line_3("setting Zoom")
+    == "3: expected a colon, as in \"setting Browser: Edge, Firefox\""
+  expect mistake_on_line_3("setting system: a") == "3: the setting \"system\" is listed twice"
+  expect mistake_on_line_3("setting Zoom: a, A") == "3: the option \"A\" is listed twice"
+  expect mistake_on_line_3("setting Zoom: a,") == "3: the name of an option is missing"
+  expect mistake_on_line_3("setting Zoom: a | b")
+    == "3: the name of an option can't contain \"|\", as \"a | b\" does"
+  expect mistake_on_line_3("setting Zoom: \u{1b}[2J")
+    == "3: the name of an option can't contain a control character"
+}
+
+test "says what's wrong with a time" {
+  expect mistake_on_line_3("setting Zoom (5 min: a")
+    == "3: expected a time just before the colon, as in \"(5 min):\""
+  expect mistake_on_line_3("setting Zoom (-5 min): a")
+    == "3: expected whole minutes, as in \"5 min\", not \"-5 min\""
+  expect mistake_on_line_3("testing 4294967296 min") == "3: \"4294967296 min\" is too long a time"
+  expect mistake_on_line_3("testing 0 min") == "3: testing takes at least 1 min"
+  expect mistake_on_line_3("testing 5 min\ntesting 6 min") == "4: the testing time is given twice"
+}
+
+test "says what's wrong with a condition" {
+  expect mistake_on_line_3("forbid") == "3: expected \"SETTING = OPTION\", not \"\""
+  expect mistake_on_line_3("forbid Sistem = Linux") == "3: there's no setting called \"Sistem\""
+  expect mistake_on_line_3("forbid Reader = JAWS")
+    == "3: \"Reader\" has no option \"JAWS\", only NVDA, VoiceOver"
+  expect mistake_on_line_3("forbid System = Linux, System = macOS")
+    == "3: \"System\" is named twice, but a setup has only one of its options"
+  expect mistake_on_line_3("forbid Reader != NVDA | VoiceOver")
+    == "3: this leaves \"Reader\" with no option"
+  expect mistake_on_line_3(each("require System = Linux | macOS", "require System != Linux"))
+    == "3: a required setup can't use | or !=, so write a line for each setup"
+}
+
+test "says what's wrong with a machine" {
+  expect mistake_on_line_3("machine PC")
+    == "3: expected a tester and a machine, as in \"machine Ann / Laptop\""
+  expect mistake_on_line_3("machine ANN / pc") == "4: the machine \"Ann / PC\" is listed twice"
+  expect mistake_on_line_3("machine Bo / PC System = Linux")
+    == "3: the name of a machine can't contain \"=\", as \"PC System = Linux\" does"
+}
+
+test "says what's wrong with the file as a whole" {
+  expect mistake_on_line_3("ban Reader = NVDA")
+    == "3: a line starts with setting, forbid, require, machine or testing, not \"ban\""
+  expect mistake_in(each("", "setting A: x\nmachine Ann / PC"))
+    == "0: it takes at least two settings to make a pair"
+  expect mistake_in(two_settings)
+    == "0: nobody has a machine, so add a line such as \"machine Ann / Laptop\""
+}

@@ -1,0 +1,28 @@
+// What a team tells us: its options, the combinations that can't exist, the setups that it insists
+// on and its testers' machines. Settings, options and testers are known by their positions.
+
+pub type Minutes = u32
+
+pub data Setting { name: Text, options: List<Text>, change_minutes: Minutes }
+
+// Holds if the setting has any one of these options.
+pub data Condition { setting: Size, options: List<Int> }
+
+// A setup matches a pattern if it meets all of the pattern's conditions.
+pub type Pattern = List<Condition>
+
+pub data Requirement { line_number: Int, pattern: Pattern }
+
+pub data Machine { tester: Size, name: Text, runs: Pattern }
+
+pub data Team {
+  settings: List<Setting> = [],
+  forbidden: List<Pattern> = [],
+  required: List<Requirement> = [],
+  testers: List<Text> = [],
+  machines: List<Machine> = [],
+  test_minutes: Minutes,  // How long it takes to test one setup, once it's ready.
+}
+
+// A mistake in the team's file. It has no line number if the mistake is that something is missing.
+pub data Mistake { line_number: Int?, message: Text }
