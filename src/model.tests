@@ -1,0 +1,64 @@
+// Random teams for tests, and slow, obvious answers about them that use none of the program's code.
+import random
+import ./team { Condition, Machine, Pattern, Setting, Team }
+
+// It has 2 to 5 settings of 1 to 4 options, and requires no setups.
+pub fn random_team(seed: Int) -> Team {
+  var rng = random.new(seed), team = Team { test_minutes: rng.choice([u32(1), 30, 200]) else 1 }
+  for at in 0..rng.between(2, 5) {
+    options = List.filled_by(rng.between(1, 4), option => "s{at}o{option}")
+    change_minutes = rng.choice([u32(0), 1, 10, 60]) else 0
+    team.settings.push(Setting { name: "s{at}", options, change_minutes })
+  }
+
+  for _ in 0..rng.below(7) {
+    size = if rng.chance(0.1) { 1 } else { rng.between(2, 3) }
+    team.forbidden.push(random_pattern(edit rng, team, size))
+  }
+
+  for tester in 0..rng.between(1, 3) {
+    team.testers.push("t{tester}")
+    for at in 0..rng.between(1, 2) {
+      size = rng.below(3)
+      team.machines.push(Machine {
+        tester,
+        name: "m{at}",
+        runs: random_pattern(edit rng, team, size),
+      })
+    }
+  }
+
+  team
+}
+
+pub fn random_pattern(edit rng: random.Rng, team: Team, size: Int) -> Pattern {
+  var pattern = List<Condition>()
+  for setting in rng.sample(List.filled_by(team.settings.size, at => at), size) {
+    all = List.filled_by(team.settings[setting].options.size, at => at)
+    count = rng.between(1, max(all.size - 1, 1))
+    pattern.push(Condition { setting, options: rng.sample(all, count).sorted() })
+  }
+
+  pattern
+}
+
+pub fn fits(setup: [Int], pattern: [Condition]) -> Bool {
+  for condition in pattern {
+    if condition.options.count(option => option == setup[condition.setting]) == 0 { return false }
+  }
+
+  true
+}
+
+pub fn all_workable(team: Team) -> List<List<Int>> {
+  var all: List<List<Int>> = [[]]
+  for setting in team.settings {
+    all = all.flat_map(start => List.filled_by(setting.options.size, option => start + [option]))
+  }
+
+  all.filter(setup => team.forbidden.count(rule => fits(setup, rule)) == 0)
+}
+
+pub fn all_testable(team: Team) -> List<List<Int>> {
+  all_workable(team).filter(setup => team.machines.any(machine => fits(setup, machine.runs)))
+}

@@ -1,0 +1,36 @@
+// A setup, and what it means for one to be allowed or to run on a machine.
+import ./team { Condition, Team }
+
+// The chosen option of each setting, in the settings' order.
+pub type Setup = List<Int>
+
+pub spec fn meets(setup: [Int], condition: Condition) -> Bool {
+  condition.setting < setup.size and condition.options.has(setup[condition.setting])
+}
+
+pub spec fn meets_all(setup: [Int], pattern: [Condition]) -> Bool {
+  every condition in pattern { meets(setup, condition) }
+}
+
+// It has one option of every setting, and no forbidden combination.
+pub spec fn is_workable(team: Team, setup: [Int]) -> Bool {
+  setup.size == team.settings.size
+    and (every at, setting in team.settings { 0 <= setup[at] < setting.options.size })
+    and (every rule in team.forbidden { not meets_all(setup, rule) })
+}
+
+pub spec fn is_testable(team: Team, setup: [Int]) -> Bool {
+  is_workable(team, setup) and any machine in team.machines { meets_all(setup, machine.runs) }
+}
+
+pub fn matches(setup: [Int], pattern: [Condition]) -> Bool {
+  claim result == meets_all(setup, pattern)
+
+  pattern.all(condition => condition.options.has(setup[condition.setting]))
+}
+
+pub fn is_forbidden(team: Team, setup: [Int]) -> Bool {
+  claim result == any rule in team.forbidden { meets_all(setup, rule) }
+
+  team.forbidden.any(rule => matches(setup, rule))
+}
