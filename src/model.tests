@@ -62,3 +62,15 @@ pub fn all_workable(team: Team) -> List<List<Int>> {
 pub fn all_testable(team: Team) -> List<List<Int>> {
   all_workable(team).filter(setup => team.machines.any(machine => fits(setup, machine.runs)))
 }
+
+// Each is (setting, option, later setting, option).
+pub fn pairs_in(setups: [List<Int>]) -> Set<(Int, Int, Int, Int)> {
+  var found = Set<(Int, Int, Int, Int)>()
+  for setup in setups {
+    for second in 0..setup.size {
+      for first in 0..second { _ = found.add((first, setup[first], second, setup[second])) }
+    }
+  }
+
+  found
+}

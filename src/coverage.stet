@@ -1,0 +1,59 @@
+// Accounts for every pair, given a list of setups.
+import ./pairs { Pair, all_pairs, has_pair, is_pair }
+import ./setups { Setup, is_workable }
+import ./solver
+import ./team { Team }
+
+// `covered` holds the positions of the setups that have the pair.
+pub type Status = covered(List<Int>) | impossible | uncovered
+
+pub data Entry { pair: Pair, status: Status }
+
+spec fn is_possible(team: Team, pair: Pair) -> Bool {
+  any setup: Setup { is_workable(team, setup) and has_pair(setup, pair) }
+}
+
+spec fn is_right(team: Team, setups: [Setup], entry: Entry) -> Bool {
+  is_covered = any setup in setups { has_pair(setup, entry.pair) }
+  match entry.status {
+    :covered(positions) => is_covered and every at: Int {
+      positions.has(at) == (0 <= at < setups.size and has_pair(setups[at], entry.pair))
+    }
+    :impossible => not is_covered and not is_possible(team, entry.pair)
+    :uncovered => not is_covered and is_possible(team, entry.pair)
+  }
+}
+
+// Every pair has exactly one entry, and each entry tells the truth.
+pub spec fn is_true_account(team: Team, setups: [Setup], entries: [Entry]) -> Bool {
+  listed = entries.map(entry => entry.pair)
+  (every pair: Pair {
+    listed.count_of(pair) == if is_pair(team.settings, pair) { 1 } else { 0 }
+  }) and every entry in entries { is_right(team, setups, entry) }
+}
+
+pub fn account(team: Team, setups: [Setup]) -> List<Entry> {
+  claim is_true_account(team, setups, result)
+
+  pairs = all_pairs(team.settings)
+  entries = pairs.map(pair => entry_for(team, setups, pair))
+  prove entries.map(entry => entry.pair) == pairs
+  entries
+}
+
+fn entry_for(team: Team, setups: [Setup], pair: Pair) -> Entry {
+  claim result.pair == pair and is_right(team, setups, result)
+
+  var positions = List<Int>()
+  for position, setup in setups {
+    invariant every at: Int {
+      positions.has(at) == (0 <= at < position and has_pair(setups[at], pair))
+    }
+
+    if pair.is_in(setup) { positions.push(position) }
+  }
+
+  if not positions.is_empty() { return Entry { pair, status: :covered(positions) } }
+  example = solver.find_workable(team, pair.pattern(), List.filled(team.settings.size, 0))
+  Entry { pair, status: if example is none { :impossible } else { :uncovered } }
+}

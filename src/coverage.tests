@@ -1,0 +1,32 @@
+import random
+import ./model
+
+test "agrees with trying every setup" (seed: Int, count: u8) {
+  team = model.random_team(seed)
+  workable = model.all_workable(team)
+  var rng = random.stream(seed, 1)
+  setups = rng.sample(workable, count % 6)
+  possible = model.pairs_in(workable)
+
+  var unseen = model.pairs_in(model.all_workable(Team { ..team, forbidden: [] }))
+  for entry in account(team, setups) {
+    (first, second) = (entry.pair.first, entry.pair.second)
+    key = (Int(first.setting), first.option, Int(second.setting), second.option)
+    expect unseen.has(key)
+    _ = unseen.swap_remove(key)
+
+    holders =
+      List.filled_by(setups.size, at => at).filter(at => model.pairs_in([setups[at]]).has(key))
+    expected: Status = if holders.size > 0 {
+      :covered(holders)
+    } else if possible.has(key) {
+      :uncovered
+    } else {
+      :impossible
+    }
+
+    expect entry.status == expected
+  }
+
+  expect unseen.is_empty()
+}

@@ -1,0 +1,93 @@
+// A pair is an option of one setting together with an option of a later one.
+import ./setups { meets_all }
+import ./team { Condition, Pattern, Setting }
+
+pub data Choice { setting: Size, option: Int }
+pub data Pair { first: Choice, second: Choice }
+
+pub spec fn is_pair(settings: [Setting], pair: Pair) -> Bool {
+  pair.first.setting < pair.second.setting < settings.size
+    and 0 <= pair.first.option < settings[pair.first.setting].options.size
+    and 0 <= pair.second.option < settings[pair.second.setting].options.size
+}
+
+pub spec fn has_pair(setup: [Int], pair: Pair) -> Bool {
+  setup.get(pair.first.setting) == pair.first.option
+    and setup.get(pair.second.setting) == pair.second.option
+}
+
+pub fn Pair.is_in(self, setup: [Int]) -> Bool {
+  claim result == has_pair(setup, self)
+
+  setup[@first.setting] == @first.option and setup[@second.setting] == @second.option
+}
+
+pub fn Pair.pattern(self) -> Pattern {
+  claim every setup: List<Int> { meets_all(setup, result) == has_pair(setup, self) }
+
+  [
+    Condition { setting: @first.setting, options: [@first.option] },
+    Condition { setting: @second.setting, options: [@second.option] },
+  ]
+}
+
+// The pairs of the same two settings are next to each other.
+pub fn all_pairs(settings: [Setting]) -> List<Pair> {
+  claim every pair: Pair {
+    result.count_of(pair) == if is_pair(settings, pair) { 1 } else { 0 }
+  }
+
+  var pairs = List<Pair>()
+  for first in 0..settings.size {
+    invariant every pair: Pair {
+      pairs.count_of(pair)
+        == if is_pair(settings, pair) and pair.first.setting < first { 1 } else { 0 }
+    }
+
+    for second in first + 1..settings.size {
+      invariant every pair: Pair {
+        is_done = pair.first.setting < first
+          or (pair.first.setting == first and pair.second.setting < second)
+        pairs.count_of(pair) == if is_pair(settings, pair) and is_done { 1 } else { 0 }
+      }
+
+      pairs.append(pairs_between(settings, first, second))
+    }
+  }
+
+  pairs
+}
+
+fn pairs_between(settings: [Setting], first: Size, second: Size) -> List<Pair> {
+  require first < second < settings.size
+  claim every pair: Pair {
+    is_between = pair.first.setting == first and pair.second.setting == second
+    result.count_of(pair) == if is_pair(settings, pair) and is_between { 1 } else { 0 }
+  }
+
+  var pairs = List<Pair>()
+  for left in 0..settings[first].options.size {
+    invariant every pair: Pair {
+      is_done =
+        pair.first.setting == first and pair.second.setting == second and pair.first.option < left
+      pairs.count_of(pair) == if is_pair(settings, pair) and is_done { 1 } else { 0 }
+    }
+
+    for right in 0..settings[second].options.size {
+      invariant every pair: Pair {
+        is_done = pair.first.setting == first
+          and pair.second.setting == second
+          and (pair.first.option < left
+            or (pair.first.option == left and pair.second.option < right))
+        pairs.count_of(pair) == if is_pair(settings, pair) and is_done { 1 } else { 0 }
+      }
+
+      pairs.push(Pair {
+        first: Choice { setting: first, option: left },
+        second: Choice { setting: second, option: right },
+      })
+    }
+  }
+
+  pairs
+}
