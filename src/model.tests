@@ -1,6 +1,6 @@
 // Random teams for tests, and slow, obvious answers about them that use none of the program's code.
 import random
-import ./team { Condition, Machine, Pattern, Setting, Team }
+import ./team { Condition, Machine, Pattern, Requirement, Setting, Team }
 
 // It has 2 to 5 settings of 1 to 4 options, and requires no setups.
 pub fn random_team(seed: Int) -> Team {
@@ -26,6 +26,20 @@ pub fn random_team(seed: Int) -> Team {
         runs: random_pattern(edit rng, team, size),
       })
     }
+  }
+
+  team
+}
+
+// Like random_team, with up to 4 required setups. Some leave settings open, and some may be equal.
+pub fn demanding_team(seed: Int) -> Team {
+  var rng = random.stream(seed, 2), team = random_team(seed)
+  testable = all_testable(team)
+  for line_number in 0..rng.below(5) {
+    setup = rng.choice(testable) else break
+    all = List.filled_by(setup.size, at => Condition { setting: at, options: [setup[at]] })
+    size = if rng.chance(0.5) { all.size } else { rng.between(1, all.size) }
+    team.required.push(Requirement { line_number, pattern: rng.sample(all, size) })
   }
 
   team
@@ -73,4 +87,22 @@ pub fn pairs_in(setups: [List<Int>]) -> Set<(Int, Int, Int, Int)> {
   }
 
   found
+}
+
+// The setups can be tested, have all that's required and every pair that can be tested, and would
+// lose some of that without any one of them.
+pub fn expect_good_cover(team: Team, setups: [List<Int>]) {
+  testable = all_testable(team)
+  expect setups.all(setup => testable.has(setup))
+  expect has_required(team, setups)
+  expect pairs_in(setups) == pairs_in(testable)
+
+  for at in 0..setups.size {
+    others = setups[..at] + setups[at + 1..]
+    expect pairs_in(others).size < pairs_in(setups).size or not has_required(team, others)
+  }
+}
+
+fn has_required(team: Team, setups: [List<Int>]) -> Bool {
+  team.required.all(required => setups.any(setup => fits(setup, required.pattern)))
 }

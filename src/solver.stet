@@ -34,11 +34,24 @@ pub fn find_testable(team: Team, wanted: [Condition], liked: [Int]) -> Setup? {
     every setup: Setup { not (is_testable(team, setup) and meets_all(setup, wanted)) }
   }
 
+  var best: Setup? = none
   for machine in team.machines {
-    if find_workable(team, machine.runs + wanted, liked) is some(setup) { return setup }
+    setup = find_workable(team, machine.runs + wanted, liked) else continue
+    if best is not some(known) or differences(setup, liked) < differences(known, liked) {
+      best = setup
+    }
   }
 
-  none
+  best
+}
+
+fn differences(a: [Int], b: [Int]) -> Int {
+  var count = 0
+  for at, option in a {
+    if option != b[at] { count += 1 }
+  }
+
+  count
 }
 
 fn choices_for(team: Team, wanted: [Condition]) -> Choices {

@@ -46,3 +46,14 @@ test "a contradiction is found quickly behind 60 unrelated choices" {
   for both in 0..4 { text.add("forbid X = {both / 2}, Y = {both % 2}\n") }
   expect find_workable(parse.read_team(text), [], List.filled(122, 0)) is none
 }
+
+test "uses the machine that needs the fewest changes" {
+  team = parse.read_team("""
+    setting System: Windows, Linux
+    setting Zoom: 100%, 200%
+    machine Ann / PC: System = Windows
+    machine Bo / PC: System = Linux
+    """)
+
+  expect find_testable(team, [Condition { setting: 1, options: [1] }], [1, 0]) == [1, 1]
+}

@@ -1,0 +1,60 @@
+// Chooses setups that have all that's required, and every pair that some machine can run.
+import random
+import ./draft { Draft }
+import ./pairs { Choice, all_pairs }
+import ./setups { Setup, matches }
+import ./solver
+import ./team { Condition, Mistake, Requirement, Team }
+
+pub fn choose_setups(team: Team) -> List<Setup> {
+  var rng = random.new(1)  // The seed is fixed, so that a file always gives the same plan.
+  var draft = Draft.new(team.settings)
+
+  // A fuller requirement may meet a looser one too, so it goes first.
+  for required in team.required.sorted_by(each => -each.pattern.size) {
+    if draft.setups.any(setup => matches(setup, required.pattern)) { continue }
+    setup = useful_setup(team, draft, required.pattern, edit rng) else fail refusal(team, required)
+    draft.add(setup)
+  }
+
+  var pairs = all_pairs(team.settings)
+  rng.shuffle(edit pairs)
+  for pair in pairs {
+    if draft.has(pair) { continue }
+    if useful_setup(team, draft, pair.pattern(), edit rng) is some(setup) { draft.add(setup) }
+  }
+
+  draft.prune(team)
+  draft.setups
+}
+
+// Returns a testable setup with the wanted options and many new pairs, if there's any.
+fn useful_setup(team: Team, draft: Draft, wanted: [Condition], edit rng: random.Rng) -> Setup? {
+  var chosen = wanted.map(each => Choice { setting: each.setting, option: each.options[0] })
+  var open = List.filled_by(team.settings.size, at => at)
+  open.retain(setting => not wanted.any(condition => condition.setting == setting))
+  rng.shuffle(edit open)
+
+  // This ignores the rules, and leaves it to the solver to mend what it breaks.
+  for setting in open {
+    var choices =
+      List.filled_by(team.settings[setting].options.size, option => Choice { setting, option })
+    rng.shuffle(edit choices)
+    best = choices.max_by(choice => chosen.count(other => draft.count(choice, other) == 0))
+    chosen.push(best else panic("a setting has an option"))
+  }
+
+  liked = chosen.sorted_by(choice => choice.setting).map(choice => choice.option)
+  solver.find_testable(team, wanted, liked)
+}
+
+fn refusal(team: Team, required: Requirement) -> Mistake {
+  example = solver.find_workable(team, required.pattern, List.filled(team.settings.size, 0))
+  message = if example is none {
+    "this required setup can't avoid the forbidden combinations"
+  } else {
+    "no tester's machine can run this required setup"
+  }
+
+  Mistake { line_number: required.line_number, message }
+}

@@ -1,0 +1,39 @@
+import ./model
+import ./parse
+
+test "covers all that can be tested, with no setup to spare" (seed: Int) {
+  team = model.demanding_team(seed)
+  model.expect_good_cover(team, choose_setups(team))
+}
+
+fn three_switches(more: Str) -> Team {
+  parse.read_team("setting A: 0, 1\nsetting B: 0, 1\nsetting C: 0, 1\n{more}")
+}
+
+test "required setups stay even if they add no pair, but a repeated one appears once" {
+  var lines = "machine Ann / PC\n"
+  for bits in 0..16 {
+    lines.add("require A = {bits % 2}, B = {bits / 2 % 2}, C = {bits / 4 % 2}\n")
+  }
+
+  expect choose_setups(three_switches(lines)).size == 8
+}
+
+test "a required setup that can't be tested is refused" {
+  expect choose_setups(
+    three_switches(
+      "machine Ann / PC\nforbid A = 1, B = 0\nforbid B = 1, C = 1\nrequire A = 1, C = 1"
+    )
+  ) fails Mistake {
+    line_number: 7,
+    message: "this required setup can't avoid the forbidden combinations",
+  }
+
+  expect choose_setups(
+    three_switches("machine Ann / PC: A = 0\nmachine Bo / PC: B = 0\nrequire A = 1, B = 1")
+  ) fails Mistake { line_number: 6, message: "no tester's machine can run this required setup" }
+}
+
+test "there are no setups if everything is forbidden" {
+  expect choose_setups(three_switches("machine Ann / PC\nforbid A = 0 | 1")).is_empty()
+}

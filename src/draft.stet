@@ -1,0 +1,87 @@
+// A list of setups that's being worked on, with a count of how many of them have each pair.
+import ./pairs { Choice, Pair }
+import ./setups { Setup, matches }
+import ./team { Setting, Team }
+
+pub type Draft {
+  pub readonly setups: List<Setup> = [],
+
+  // All the options are numbered in one sequence, and these are where each setting's begin.
+  starts: List<Int>,
+  option_count: Int,
+  counts: List<u32>,  // Indexed by `slot`.
+}
+
+pub fn Draft.new(settings: [Setting]) -> Draft {
+  var starts = List<Int>(), option_count = 0
+  for setting in settings {
+    starts.push(option_count)
+    option_count += setting.options.size
+  }
+
+  Draft { starts, option_count, counts: List.filled(option_count * option_count, u32(0)) }
+}
+
+// A number for the pair that these two choices make, in either order.
+pub fn Draft.slot(self, a: Choice, b: Choice) -> Int {
+  (one, other) = (@starts[a.setting] + a.option, @starts[b.setting] + b.option)
+  min(one, other) * @option_count + max(one, other)
+}
+
+pub fn Draft.count(self, a: Choice, b: Choice) -> Int { @counts[@slot(a, b)] }
+
+pub fn Draft.has(self, pair: Pair) -> Bool { @count(pair.first, pair.second) > 0 }
+
+pub fn Draft.add(edit self, take setup: Setup) {
+  each_pair_in(setup, pair => @counts[@slot(pair.first, pair.second)] += 1)
+  @setups.push(setup)
+}
+
+// The last setup takes the place of the one that's removed.
+pub fn Draft.remove(edit self, position: Size) -> Setup {
+  setup = @setups.swap_remove(position)
+  each_pair_in(setup, pair => @counts[@slot(pair.first, pair.second)] -= 1)
+  setup
+}
+
+// How many pairs no other setup has.
+pub fn Draft.sole_pairs(self, position: Size) -> Int {
+  var total = 0
+  each_pair_in(@setups[position], pair => {
+    if @count(pair.first, pair.second) == 1 { total += 1 }
+  })
+
+  total
+}
+
+// Whether the required setups would all still be there if this one were replaced, or removed.
+pub fn Draft.keeps_required(self, team: Team, position: Size, replacement: [Int]?) -> Bool {
+  for required in team.required {
+    if not matches(@setups[position], required.pattern) { continue }
+    if replacement is some(setup) and matches(setup, required.pattern) { continue }
+    if @setups.count(setup => matches(setup, required.pattern)) == 1 { return false }
+  }
+
+  true
+}
+
+// Removes setups until each one that's left is required or has a pair of its own. One pass is
+// enough, since removing a setup can't make another less needed.
+pub fn Draft.prune(edit self, team: Team) {
+  for position in reverse 0..@setups.size {
+    if @sole_pairs(position) == 0 and @keeps_required(team, position, none) {
+      _ = @remove(position)
+    }
+  }
+}
+
+pub fn each_pair_in(setup: [Int], visit: fn(Pair)) {
+  for first in 0..setup.size {
+    for second in first + 1..setup.size {
+      visit(Pair {
+        first: Choice { setting: first, option: setup[first] },
+        second: Choice { setting: second, option: setup[second] },
+      })
+    }
+  }
+}
