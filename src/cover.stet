@@ -3,6 +3,7 @@ import random
 import ./draft { Draft }
 import ./pairs { Choice, all_pairs }
 import ./setups { Setup, matches }
+import ./shrink
 import ./solver
 import ./team { Condition, Mistake, Requirement, Team }
 
@@ -25,7 +26,7 @@ pub fn choose_setups(team: Team) -> List<Setup> {
   }
 
   draft.prune(team)
-  draft.setups
+  shrink.shorten(team, draft, rng)
 }
 
 // Returns a testable setup with the wanted options and many new pairs, if there's any.

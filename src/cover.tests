@@ -37,3 +37,19 @@ test "a required setup that can't be tested is refused" {
 test "there are no setups if everything is forbidden" {
   expect choose_setups(three_switches("machine Ann / PC\nforbid A = 0 | 1")).is_empty()
 }
+
+fn size_for(setting_count: Int, option_count: Int) -> Int {
+  options = List.filled_by(option_count, at => "o{at}").join(", ")
+  settings = List.filled_by(setting_count, at => "setting s{at}: {options}\n").join("")
+  choose_setups(parse.read_team("{settings}machine Ann / PC")).size
+}
+
+// These are the sizes of the smallest covering arrays, which are known from the literature.
+test "finds the shortest list for some well-known problems" {
+  expect size_for(3, 2) == 4
+  expect size_for(10, 2) == 6
+  expect size_for(4, 3) == 9
+  expect size_for(5, 3) == 11
+  expect size_for(5, 4) == 16
+  expect size_for(6, 5) == 25
+}

@@ -28,6 +28,11 @@ pub fn Draft.slot(self, a: Choice, b: Choice) -> Int {
   min(one, other) * @option_count + max(one, other)
 }
 
+pub fn Draft.slot_count(self) -> Int { @counts.size }
+
+// How many different pairs the setups have.
+pub fn Draft.pair_count(self) -> Int { @counts.count(count => count > 0) }
+
 pub fn Draft.count(self, a: Choice, b: Choice) -> Int { @counts[@slot(a, b)] }
 
 pub fn Draft.has(self, pair: Pair) -> Bool { @count(pair.first, pair.second) > 0 }
@@ -42,6 +47,17 @@ pub fn Draft.remove(edit self, position: Size) -> Setup {
   setup = @setups.swap_remove(position)
   each_pair_in(setup, pair => @counts[@slot(pair.first, pair.second)] -= 1)
   setup
+}
+
+// Returns the setup that was there.
+pub fn Draft.swap_in(edit self, position: Size, setup: Setup) -> Setup {
+  before = replace(edit @setups[position], setup)
+  each_changed_pair(before, setup, (lost, gained) => {
+    @counts[@slot(lost.first, lost.second)] -= 1
+    @counts[@slot(gained.first, gained.second)] += 1
+  })
+
+  before
 }
 
 // How many pairs no other setup has.
@@ -77,11 +93,26 @@ pub fn Draft.prune(edit self, team: Team) {
 
 pub fn each_pair_in(setup: [Int], visit: fn(Pair)) {
   for first in 0..setup.size {
-    for second in first + 1..setup.size {
-      visit(Pair {
-        first: Choice { setting: first, option: setup[first] },
-        second: Choice { setting: second, option: setup[second] },
-      })
+    for second in first + 1..setup.size { visit(pair_at(setup, first, second)) }
+  }
+}
+
+// Visits each pair that `before` has and `after` doesn't, with the pair that takes its place.
+pub fn each_changed_pair(before: [Int], after: [Int], visit: fn(Pair, Pair)) {
+  for changed in 0..before.size {
+    if before[changed] == after[changed] { continue }
+    for other in 0..before.size {
+      // If both settings changed, the pair is visited from the earlier one.
+      if other <= changed and before[other] != after[other] { continue }
+      (first, second) = (min(changed, other), max(changed, other))
+      visit(pair_at(before, first, second), pair_at(after, first, second))
     }
+  }
+}
+
+fn pair_at(setup: [Int], first: Size, second: Size) -> Pair {
+  Pair {
+    first: Choice { setting: first, option: setup[first] },
+    second: Choice { setting: second, option: setup[second] },
   }
 }

@@ -1,0 +1,138 @@
+// Shortens a complete list of setups. It drops one, changes the others until they have the pairs
+// that were lost, and goes on until that fails. The list that it returns is the last complete one.
+import random
+import ./draft { Draft, each_changed_pair, each_pair_in }
+import ./pairs { Pair }
+import ./setups { Setup, is_forbidden, matches }
+import ./solver
+import ./team { Team }
+
+// Effort is counted in steps and not in seconds, so that the plan doesn't depend on the computer.
+// Running out only leaves the list longer than it might have been.
+const steps_per_pair = 100
+const max_work = 200_000_000  // A unit is roughly one look at an option or a rule.
+
+type Search {
+  draft: Draft,
+  missing: List<Pair> = [],
+
+  // How much each pair matters, by its slot. It rises while a pair is missing, so that the search
+  // gives up easy pairs for hard ones and doesn't go around in circles.
+  weights: List<Int>,
+  work: Int = 0,
+  rng: random.Rng,
+}
+
+data Change { position: Size, setup: Setup, cost: Int }
+
+pub fn shorten(team: Team, take draft: Draft, take rng: random.Rng) -> List<Setup> {
+  var best = copy draft.setups
+  fewest = fewest_possible(team, best)
+  patience = steps_per_pair * draft.pair_count()
+  var search = Search { weights: List.filled(draft.slot_count(), 1), draft, rng }
+  while best.size > fewest and search.drop_one(team) and search.repair(team, patience) {
+    search.draft.prune(team)
+    best = copy search.draft.setups
+  }
+
+  best
+}
+
+// A setup has only one pair of any two settings, so no list with the same pairs can be shorter.
+fn fewest_possible(team: Team, setups: [Setup]) -> Int {
+  var fewest = 0
+  for second in 0..team.settings.size {
+    for first in 0..second {
+      fewest = max(fewest, Set.of(setups.map(setup => (setup[first], setup[second]))).size)
+    }
+  }
+
+  fewest
+}
+
+// Returns false if every setup is required.
+fn Search.drop_one(edit self, team: Team) -> Bool {
+  positions = List.filled_by(@draft.setups.size, at => at)
+  optional = positions.filter(at => @draft.keeps_required(team, at, none))
+  position = optional.min_by(at => @draft.sole_pairs(at)) else return false
+  dropped = @draft.remove(position)
+  each_pair_in(dropped, pair => {
+    if not @draft.has(pair) { @missing.push(pair) }
+  })
+
+  true
+}
+
+// Returns whether all the missing pairs were found a place within this many steps.
+fn Search.repair(edit self, team: Team, patience: Int) -> Bool {
+  var last_changed: Size? = none
+  for _ in 0..patience {
+    pair = @rng.choice(@missing) else return true
+    @work += @draft.setups.size * team.settings.size
+    if @work > max_work { return false }
+
+    change = @cheapest_change(team, pair, last_changed)
+    last_changed = change?.position
+    if change is some(chosen) { @apply(chosen) }
+    @weights[@draft.slot(pair.first, pair.second)] += 1
+  }
+
+  @missing.is_empty()
+}
+
+// Finds the setup that loses least by taking this pair. The one at `resting` is left alone, so that
+// a step can't just undo the one before it.
+fn Search.cheapest_change(edit self, team: Team, pair: Pair, resting: Size?) -> Change? {
+  var best: Change? = none, candidate = List<Int>()
+  count = @draft.setups.size
+  start = @rng.below(count)
+  for offset in 0..count {
+    position = (start + offset) % count
+    if position == resting { continue }
+    candidate.clear()
+    candidate.extend(@draft.setups[position])
+    candidate[pair.first.setting] = pair.first.option
+    candidate[pair.second.setting] = pair.second.option
+
+    // The rules may need other settings to change too. That takes the solver, which is slow, so
+    // only one setup gets the chance in each step.
+    if offset == 0 and not can_test(team, candidate) {
+      @work += team.machines.size * team.settings.size * team.forbidden.size
+      candidate = solver.find_testable(team, pair.pattern(), candidate)
+        else panic("a missing pair came from a testable setup")
+    }
+
+    cost = @cost_of(@draft.setups[position], candidate)
+    if best is some(known) and known.cost <= cost { continue }
+    if can_test(team, candidate) and @draft.keeps_required(team, position, candidate) {
+      best = Change { position, setup: candidate, cost }
+    }
+  }
+
+  best
+}
+
+fn can_test(team: Team, setup: [Int]) -> Bool {
+  team.machines.any(machine => matches(setup, machine.runs)) and not is_forbidden(team, setup)
+}
+
+// The weight of the pairs that would be lost, less that of those that would be gained.
+fn Search.cost_of(self, before: [Int], after: [Int]) -> Int {
+  var cost = 0
+  each_changed_pair(before, after, (lost, gained) => {
+    if @draft.count(lost.first, lost.second) == 1 { cost += @weight(lost) }
+    if not @draft.has(gained) { cost -= @weight(gained) }
+  })
+
+  cost
+}
+
+fn Search.weight(self, pair: Pair) -> Int { @weights[@draft.slot(pair.first, pair.second)] }
+
+fn Search.apply(edit self, change: Change) {
+  before = @draft.swap_in(change.position, change.setup)
+  @missing.retain(pair => not @draft.has(pair))
+  each_changed_pair(before, change.setup, (lost, _) => {
+    if not @draft.has(lost) { @missing.push(lost) }
+  })
+}
