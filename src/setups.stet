@@ -34,3 +34,13 @@ pub fn is_forbidden(team: Team, setup: [Int]) -> Bool {
 
   team.forbidden.any(rule => matches(setup, rule))
 }
+
+// How long it takes to turn one setup into another.
+pub fn change_minutes(team: Team, from: [Int], to: [Int]) -> Int {
+  var total = 0
+  for at, setting in team.settings {
+    if from[at] != to[at] { total += setting.change_minutes }
+  }
+
+  total
+}
