@@ -1,0 +1,139 @@
+// Makes the plan. The searches only propose one, and the checks here decide whether it's printed.
+import ./cover
+import ./coverage { Entry, is_true_account }
+import ./pairs { Pair, has_pair, is_pair }
+import ./setups { Setup, is_forbidden, is_testable, is_workable, matches, meets_all }
+import ./share { Job }
+import ./solver
+import ./team { Condition, Team }
+
+// An entry knows a setup by the position of its job.
+pub data Plan { jobs: List<Job>, entries: List<Entry> }
+
+spec fn setups_in(jobs: [Job]) -> [Setup] { jobs.map(job => job.setup) }
+
+spec fn can_be_done(team: Team, job: Job) -> Bool {
+  is_workable(team, job.setup)
+    and job.machine < team.machines.size
+    and meets_all(job.setup, team.machines[job.machine].runs)
+}
+
+spec fn has_all_required(team: Team, setups: [Setup]) -> Bool {
+  every required in team.required {
+    any setup in setups { meets_all(setup, required.pattern) }
+  }
+}
+
+spec fn is_only_match(setups: [Setup], at: Int, pattern: [Condition]) -> Bool {
+  every other, setup in setups { meets_all(setup, pattern) == (other == at) }
+}
+
+spec fn is_only_holder(setups: [Setup], at: Int, pair: Pair) -> Bool {
+  every other, setup in setups { has_pair(setup, pair) == (other == at) }
+}
+
+// Without this setup, the plan would lose a required setup or a pair.
+spec fn is_needed(team: Team, setups: [Setup], at: Int) -> Bool {
+  (any required in team.required { is_only_match(setups, at, required.pattern) })
+    or any pair: Pair {
+      is_pair(team.settings, pair) and is_only_holder(setups, at, pair)
+    }
+}
+
+spec fn is_untestable(team: Team, pair: Pair) -> Bool {
+  every setup: Setup { not (is_testable(team, setup) and has_pair(setup, pair)) }
+}
+
+spec fn is_good(team: Team, jobs: [Job], entries: [Entry]) -> Bool {
+  (every job in jobs { can_be_done(team, job) })
+    and has_all_required(team, setups_in(jobs))
+    and (every at in 0..jobs.size { is_needed(team, setups_in(jobs), at) })
+    and every entry in entries {
+      if entry.status is :uncovered { is_untestable(team, entry.pair) }
+    }
+}
+
+// Fails if a required setup can't be tested.
+pub fn make_plan(team: Team) -> Plan {
+  claim if succeeds {
+    is_true_account(team, setups_in(result.jobs), result.entries)
+  }
+
+  claim if succeeds { is_good(team, result.jobs, result.entries) }
+
+  jobs = share.share_out(team, cover.choose_setups(team))
+  checked_plan(team, jobs) else panic("the search proposed a plan that breaks a rule")
+}
+
+fn checked_plan(team: Team, jobs: List<Job>) -> Plan? {
+  claim if result is some(plan) { is_true_account(team, setups_in(plan.jobs), plan.entries) }
+  claim if result is some(plan) { is_good(team, plan.jobs, plan.entries) }
+
+  if not jobs.all(job => check_job(team, job)) { return none }
+  setups = jobs.map(job => job.setup)
+  entries = coverage.account(team, setups)
+  passes = check_required(team, setups)
+    and check_needed(team, setups, entries)
+    and entries.all(entry => entry.status is not :uncovered or check_untestable(team, entry.pair))
+  if passes { Plan { jobs, entries } } else { none }
+}
+
+fn check_job(team: Team, job: Job) -> Bool {
+  claim if result { can_be_done(team, job) }
+
+  if job.setup.size != team.settings.size { return false }
+  for at, setting in team.settings {
+    if not 0 <= job.setup[at] < setting.options.size { return false }
+  }
+
+  not is_forbidden(team, job.setup) and matches(job.setup, team.machines[job.machine].runs)
+}
+
+fn check_required(team: Team, setups: [Setup]) -> Bool {
+  claim if result { has_all_required(team, setups) }
+
+  team.required.all(required => setups.any(setup => matches(setup, required.pattern)))
+}
+
+fn check_needed(team: Team, setups: [Setup], entries: [Entry]) -> Bool {
+  proved require is_true_account(team, setups, entries)
+  claim if result {
+    every at in 0..setups.size { is_needed(team, setups, at) }
+  }
+
+  var needed = Set<Int>()
+  for entry in entries {
+    invariant every at in needed { is_needed(team, setups, at) }
+
+    if entry.status is :covered(positions) and positions.size == 1 {
+      prove is_pair(team.settings, entry.pair)
+      prove is_only_holder(setups, positions[0], entry.pair)
+      _ = needed.add(positions[0])
+    }
+  }
+
+  for required in team.required {
+    invariant every at in needed { is_needed(team, setups, at) }
+
+    if only_match(setups, required.pattern) is some(at) { _ = needed.add(at) }
+  }
+
+  for at in 0..setups.size {
+    if not needed.has(at) { return false }
+  }
+
+  true
+}
+
+fn only_match(setups: [Setup], pattern: [Condition]) -> Size? {
+  claim if result is some(at) { is_only_match(setups, at, pattern) }
+
+  first = try setups.find_where(setup => matches(setup, pattern))
+  if setups.find_last_where(setup => matches(setup, pattern)) == first { first } else { none }
+}
+
+fn check_untestable(team: Team, pair: Pair) -> Bool {
+  claim if result { is_untestable(team, pair) }
+
+  solver.find_testable(team, pair.pattern(), List.filled(team.settings.size, 0)) is none
+}

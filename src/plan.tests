@@ -1,0 +1,41 @@
+import ./model
+import ./parse
+
+test "every team gets a good plan, and always the same one" (seed: Int) {
+  team = model.demanding_team(seed)
+  plan = make_plan(team)
+  model.expect_good_cover(team, plan.jobs.map(job => job.setup))
+  expect plan == make_plan(team)
+}
+
+// Each job is written as its machine, and then its options.
+fn passes(rules: Str, jobs: [[Int; 4]]) -> Bool {
+  team = parse.read_team("""
+    setting A: 0, 1
+    setting B: 0, 1
+    setting C: 0, 1
+    machine Ann / PC
+    machine Bo / PC: A = 1
+    {rules}
+    """)
+
+  checked_plan(team, jobs.map(job => Job { machine: job[0], setup: job[1..] })) is not none
+}
+
+test "the checks refuse a plan that breaks any one rule" {
+  good = [[0, 0, 0, 0], [0, 0, 1, 1], [1, 1, 0, 1], [1, 1, 1, 0]]
+  expect passes("", good)
+
+  expect not passes("forbid A = 0, B = 0, C = 0", good)
+  expect not passes("require A = 1, B = 1, C = 1", good)
+  expect not passes("", good[1..])                   // It leaves out pairs that could be tested.
+  expect not passes("", good[1..] + [[1, 0, 0, 0]])  // Bo's machine can't run this.
+  expect not passes("", good + [[0, 0, 0, 2]])       // There's no such option.
+
+  // An extra setup is only allowed if it's required, and then only once.
+  extra = [0, 1, 1, 1]
+  expect not passes("", good + [extra])
+  expect not passes("require A = 1, B = 1", good + [extra])
+  expect passes("require A = 1, B = 1, C = 1", good + [extra])
+  expect not passes("require A = 1, B = 1, C = 1", good + [extra, extra])
+}
