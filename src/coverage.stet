@@ -57,3 +57,15 @@ fn entry_for(team: Team, setups: [Setup], pair: Pair) -> Entry {
   example = solver.find_workable(team, pair.pattern(), List.filled(team.settings.size, 0))
   Entry { pair, status: if example is none { :impossible } else { :uncovered } }
 }
+
+pub data Totals { covered: Int, impossible: Int, uncovered: Int }
+
+pub fn totals(entries: [Entry]) -> Totals {
+  claim result.covered + result.impossible + result.uncovered == entries.size
+
+  Totals {
+    covered: entries.count(entry => entry.status is :covered(_)),
+    impossible: entries.count(entry => entry.status is :impossible),
+    uncovered: entries.count(entry => entry.status is :uncovered),
+  }
+}

@@ -3,6 +3,8 @@ import cli
 import io
 import system
 import ./parse
+import ./plan
+import ./report
 import ./team { Mistake }
 
 // Picks a small set of desktop setups that covers every workable pair of options, and shares them
@@ -18,7 +20,7 @@ const lost_output: u8 = 3
 fn output_for(input: [u8]) -> Text {
   text = input.utf8() else fail Mistake { line_number: none, message: "the file isn't UTF-8 text" }
   team = parse.read_team(text)
-  "{team.settings.size.with_noun("setting")}, {team.machines.size.with_noun("machine")}\n"
+  report.whole_plan(team, plan.make_plan(team))
 }
 
 // Prints the message on standard error, with any control characters escaped, and returns the code.

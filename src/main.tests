@@ -3,17 +3,44 @@ import server/scenarios { CommandResult, run_command, start_command }
 
 const small_team = """
   setting System (40 min): Windows, macOS
-  setting Reader (10 min): NVDA, VoiceOver
-  machine Ann / PC
+  setting Reader (10 min): NVDA, Narrator
+  forbid System = macOS, Reader = NVDA
+  require System = Windows, Reader = Narrator
+  machine Ann / PC: System = Windows
+  """
+
+const small_plan = """
+  # Summary
+
+  2 setups for 4 pairs of options:
+    2 covered
+    1 impossible, because of the forbidden combinations
+    1 left uncovered, because no tester's machine can run them
+  No setup has System = macOS.
+
+  # Setups
+
+  Setup  Tester  Machine  System   Reader
+  1      Ann     PC       Windows  NVDA
+  2      Ann     PC       Windows  Narrator  (required)
+
+  # Coverage
+
+  System   Reader    Where
+  Windows  NVDA      setup 1
+  Windows  Narrator  setup 2
+  macOS    NVDA      impossible
+  macOS    Narrator  left uncovered
+
   """
 
 fn with_tool(scene: fn()) {
   scenarios.run(main, autostart: false, files: [("team.txt", small_team)], scene)
 }
 
-test "reads a file or standard input" with scenarios {
+test "prints the plan for a file or standard input" with scenarios {
   with_tool(() => {
-    expect run_command("team.txt") == CommandResult { stdout: "2 settings, 1 machine\n" }
+    expect run_command("team.txt") == CommandResult { stdout: small_plan }
     expect run_command("-", input: small_team) == run_command("team.txt")
   })
 }
@@ -22,7 +49,12 @@ test "a mistake in the file exits with 1, and prints no plan" with scenarios {
   with_tool(() => {
     expect run_command("-", input: "{small_team}\nforbid Zoom = 200%") == CommandResult {
       exit_code: 1,
-      stderr: "combos: line 4: there's no setting called \"Zoom\"\n",
+      stderr: "combos: line 6: there's no setting called \"Zoom\"\n",
+    }
+
+    expect run_command("-", input: "{small_team}\nrequire System = macOS") == CommandResult {
+      exit_code: 1,
+      stderr: "combos: line 6: no tester's machine can run this required setup\n",
     }
 
     expect run_command("-", input: [0xff])

@@ -4,7 +4,7 @@ set -eu
 
 printf 'setting A: a, b\nsetting B: c, d\nmachine Ann / PC\n' > team.txt
 "$PROGRAM" team.txt > out
-grep -qF '2 settings' out
+grep -qF '4 setups for 4 pairs' out
 
 # A full disk is reported, and isn't taken for a printed plan.
 if [ -w /dev/full ]; then

@@ -1,0 +1,88 @@
+// Prints a plan as plain text. There are no drawn boxes, and each row of a table makes sense by
+// itself, so that it reads well with a screen reader.
+import unicode
+import ./coverage { Entry, Status }
+import ./plan { Plan }
+import ./setups { matches }
+import ./team { Team }
+
+pub fn whole_plan(team: Team, plan: Plan) -> Text {
+  [summary(team, plan), setup_list(team, plan), coverage_table(team, plan.entries)].join("\n")
+}
+
+fn summary(team: Team, plan: Plan) -> Text {
+  totals = coverage.totals(plan.entries)
+  var text = """
+    # Summary
+
+    {plan.jobs.size.with_noun("setup")} for {plan.entries.size.with_noun("pair")} of options:
+      {totals.covered.with_commas()} covered
+      {totals.impossible.with_commas()} impossible, because of the forbidden combinations
+      {totals.uncovered.with_commas()} left uncovered, because no tester's machine can run them
+
+    """
+
+  // This is often the first sign of a wrong rule.
+  for at, setting in team.settings {
+    for option, name in setting.options {
+      if not plan.jobs.any(job => job.setup[at] == option) {
+        text.add("No setup has {setting.name} = {name}.\n")
+      }
+    }
+  }
+
+  text
+}
+
+fn setup_list(team: Team, plan: Plan) -> Text {
+  names = team.settings.map(setting => setting.name)
+  var rows: List<List<Text>> = [["Setup", "Tester", "Machine"] + names]
+  for at, job in plan.jobs {
+    machine = team.machines[job.machine]
+    var row: List<Text> = ["{at + 1}", team.testers[machine.tester], machine.name]
+    for index, setting in team.settings { row.push(setting.options[job.setup[index]]) }
+    if is_required(team, plan, at) { row.push("(required)") }
+    rows.push(row)
+  }
+
+  "# Setups\n\n{unicode.format_table(rows, [])}"
+}
+
+// If a requirement leaves settings open, several setups may meet it, and only the first is marked.
+fn is_required(team: Team, plan: Plan, at: Size) -> Bool {
+  team.required.any(required => {
+    plan.jobs.find_where(job => matches(job.setup, required.pattern)) == at
+  })
+}
+
+// There's one table for each two settings.
+fn coverage_table(team: Team, entries: [Entry]) -> Text {
+  var text = "# Coverage\n"
+  for group in entries.chunks_by(entry => (entry.pair.first.setting, entry.pair.second.setting)) {
+    first = team.settings[group[0].pair.first.setting]
+    second = team.settings[group[0].pair.second.setting]
+    var rows: List<List<Text>> = [[first.name, second.name, "Where"]]
+    for entry in group {
+      rows.push([
+        first.options[entry.pair.first.option],
+        second.options[entry.pair.second.option],
+        status_text(entry.status),
+      ])
+    }
+
+    text.add("\n{unicode.format_table(rows, [])}")
+  }
+
+  text
+}
+
+fn status_text(status: Status) -> Text {
+  match status {
+    :covered(positions) => {
+      noun = if positions.size == 1 { "setup" } else { "setups" }
+      "{noun} {positions.map(at => "{at + 1}").join(", ")}"
+    }
+    :impossible => "impossible"
+    :uncovered => "left uncovered"
+  }
+}
