@@ -6,21 +6,32 @@ import ./parse
 import ./plan
 import ./report
 import ./team { Mistake }
+import ./worksheet
 
 // Picks a small set of desktop setups that covers every workable pair of options, and shares them
 // among testers. FILE lists the options, the forbidden combinations and the testers' machines.
-data Options { file: cli.FileOrDash }
+data Options {
+  file: cli.FileOrDash,
+  tester: Text?,  // print only this tester's worksheet
+}
 
-Options is cli.Cli { file as "FILE" }
+Options is cli.Cli { file as "FILE", tester as "--tester NAME" }
 
 const mistake_in_file: u8 = 1
-const unreadable_file: u8 = 2
+const wrong_arguments: u8 = 2  // This includes a file that can't be read.
 const lost_output: u8 = 3
 
-fn output_for(input: [u8]) -> Text {
+data UnknownTester { message: Text }
+
+fn output_for(input: [u8], tester_name: Str?) -> Text {
   text = input.utf8() else fail Mistake { line_number: none, message: "the file isn't UTF-8 text" }
   team = parse.read_team(text)
-  report.whole_plan(team, plan.make_plan(team))
+  name = tester_name else return report.whole_plan(team, plan.make_plan(team))
+  tester = parse.find_name(team.testers, name) else fail UnknownTester {
+    message: "there's no tester called \"{name}\", only {team.testers.join(", ")}",
+  }
+
+  worksheet.for_tester(team, plan.make_plan(team).jobs, tester)
 }
 
 // Prints the message on standard error, with any control characters escaped, and returns the code.
@@ -31,12 +42,17 @@ fn report_error(exit_code: u8, message: Str) -> u8 {
 fn main() -> u8 {
   options = cli.read<Options>("combos") catch e { return cli.report(e) }
   input = io.reader_or_stdin(options.file.path()).read_all() catch e {
-    return report_error(unreadable_file, "{e}")
+    return report_error(wrong_arguments, "{e}")
   }
 
-  output = output_for(input) catch mistake {
-    place = if mistake.line_number is some(number) { "line {number}: " } else { "" }
-    return report_error(mistake_in_file, "{place}{mistake.message}")
+  output = output_for(input, options.tester) catch e {
+    return match e {
+      Mistake(mistake) => {
+        place = if mistake.line_number is some(number) { "line {number}: " } else { "" }
+        report_error(mistake_in_file, "{place}{mistake.message}")
+      }
+      UnknownTester(unknown) => report_error(wrong_arguments, unknown.message)
+    }
   }
 
   io.with_stdout(add => add(output)) catch e {

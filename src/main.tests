@@ -9,6 +9,23 @@ const small_team = """
   machine Ann / PC: System = Windows
   """
 
+const small_worksheet = """
+  # Worksheet for Ann
+
+  2 setups: about 1 h of testing and 10 min of reconfiguring.
+
+  [ ] Setup 1 on PC
+      System  Windows
+      Reader  NVDA
+      Notes:
+
+  [ ] Setup 2 on PC, after 10 min of changes
+      System  Windows
+      Reader  Narrator  (change from NVDA)
+      Notes:
+
+  """
+
 const small_plan = """
   # Summary
 
@@ -24,6 +41,7 @@ const small_plan = """
   1      Ann     PC       Windows  NVDA
   2      Ann     PC       Windows  Narrator  (required)
 
+  {small_worksheet}
   # Coverage
 
   System   Reader    Where
@@ -42,6 +60,16 @@ test "prints the plan for a file or standard input" with scenarios {
   with_tool(() => {
     expect run_command("team.txt") == CommandResult { stdout: small_plan }
     expect run_command("-", input: small_team) == run_command("team.txt")
+  })
+}
+
+test "--tester prints one worksheet" with scenarios {
+  with_tool(() => {
+    expect run_command("team.txt --tester ann") == CommandResult { stdout: small_worksheet }
+    expect run_command("team.txt --tester Bo") == CommandResult {
+      exit_code: 2,
+      stderr: "combos: there's no tester called \"Bo\", only Ann\n",
+    }
   })
 }
 

@@ -231,7 +231,8 @@ fn read_name(text: Str, kind: Str) -> Text {
 
 fn is_same_name(a: Str, b: Str) -> Bool { unicode.name_key(a) == unicode.name_key(b) }
 
-fn find_name(names: [Text], wanted: Str) -> Size? {
+// Case makes no difference.
+pub fn find_name(names: [Text], wanted: Str) -> Size? {
   key = unicode.name_key(wanted)
   names.find_where(name => unicode.name_key(name) == key)
 }

@@ -5,9 +5,16 @@ import ./coverage { Entry, Status }
 import ./plan { Plan }
 import ./setups { matches }
 import ./team { Team }
+import ./worksheet
 
 pub fn whole_plan(team: Team, plan: Plan) -> Text {
-  [summary(team, plan), setup_list(team, plan), coverage_table(team, plan.entries)].join("\n")
+  var sections: List<Text> = [summary(team, plan), setup_list(team, plan)]
+  for tester in 0..team.testers.size {
+    sections.push(worksheet.for_tester(team, plan.jobs, tester))
+  }
+
+  sections.push(coverage_table(team, plan.entries))
+  sections.join("\n")
 }
 
 fn summary(team: Team, plan: Plan) -> Text {
