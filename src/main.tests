@@ -106,3 +106,11 @@ test "a reader that goes away ends the tool with 141" with scenarios {
     expect process.wait_for_exit(1m) == 141
   })
 }
+
+test "a damaged file gives a plan or a message, and never a crash" (position: u16, new_byte: u8?) {
+  var input = copy "testing 5 min # a comment\n{small_team} | macOS, Reader != NVDA".bytes
+  index = Int(position) % input.size
+  if new_byte is some(byte) { input[index] = byte } else { input.truncate(index) }
+  output = output_for(input, none) catch Mistake(_) { return }
+  expect output.starts_with("# Summary")
+}
