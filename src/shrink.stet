@@ -10,7 +10,8 @@ import ./team { Team }
 // Effort is counted in steps and not in seconds, so that the plan doesn't depend on the computer.
 // Running out only leaves the list longer than it might have been.
 const steps_per_pair = 100
-const max_work = 200_000_000  // A unit is roughly one look at an option or a rule.
+const max_work = 200_000_000        // A step costs one for each option of each setup.
+const max_solver_work = 20_000_000  // After this, the search goes on without the solver.
 
 type Search {
   draft: Draft,
@@ -20,6 +21,7 @@ type Search {
   // gives up easy pairs for hard ones and doesn't go around in circles.
   weights: List<Int>,
   work: Int = 0,
+  solver_work: Int = 0,
   rng: random.Rng,
 }
 
@@ -96,8 +98,8 @@ fn Search.cheapest_change(edit self, team: Team, pair: Pair, resting: Size?) -> 
 
     // The rules may need other settings to change too. That takes the solver, which is slow, so
     // only one setup gets the chance in each step.
-    if offset == 0 and not can_test(team, candidate) {
-      @work += team.machines.size * team.settings.size * team.forbidden.size
+    if offset == 0 and @solver_work < max_solver_work and not can_test(team, candidate) {
+      @solver_work += team.machines.size * team.settings.size * team.forbidden.size
       candidate = solver.find_testable(team, pair.pattern(), candidate)
         else panic("a missing pair came from a testable setup")
     }
