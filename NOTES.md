@@ -19,3 +19,16 @@
 5. Any other setup that adds no coverage is removed.
 6. Each setup is on exactly one worksheet, on a machine of that tester's that can run it.
 7. The same file always gives the same plan, so sheets that are printed separately agree.
+
+## Other rules that a user would notice
+- A tester's time is their testing plus their reconfiguring, and the sharing looks for the least sum
+  of those times' squares. With more testers than work, someone's worksheet may be empty.
+- Reconfiguring takes the sum of the times of the settings that change. Nothing is counted for a
+  machine's first setup, since we don't know what's on it, or for moving to another machine.
+- Each machine belongs to one tester. Two testers' machines with the same name are different ones.
+- Setups are numbered in worksheet order, so editing the file may renumber them.
+- One setup may meet several `require` lines. If several meet one line, the first is marked.
+- If the rules forbid every setup, the plan has none, and every pair is impossible.
+- Only one mistake in a file is reported, and those in `setting` lines come before those in rules.
+- Names can't contain `,`, `|`, `=` or control characters. A setting's name can't contain `:` or
+  `(`, a tester's `:` or `/`, or a machine's `:`.
