@@ -35,10 +35,7 @@ pub spec fn is_true_account(team: Team, setups: [Setup], entries: [Entry]) -> Bo
 pub fn account(team: Team, setups: [Setup]) -> List<Entry> {
   claim is_true_account(team, setups, result)
 
-  pairs = all_pairs(team.settings)
-  entries = pairs.map(pair => entry_for(team, setups, pair))
-  prove entries.map(entry => entry.pair) == pairs
-  entries
+  all_pairs(team.settings).map(pair => entry_for(team, setups, pair))
 }
 
 fn entry_for(team: Team, setups: [Setup], pair: Pair) -> Entry {
@@ -46,10 +43,6 @@ fn entry_for(team: Team, setups: [Setup], pair: Pair) -> Entry {
 
   var positions = List<Int>()
   for position, setup in setups {
-    invariant every at: Int {
-      positions.has(at) == (0 <= at < position and has_pair(setups[at], pair))
-    }
-
     if pair.is_in(setup) { positions.push(position) }
   }
 

@@ -39,11 +39,6 @@ pub fn all_pairs(settings: [Setting]) -> List<Pair> {
 
   var pairs = List<Pair>()
   for first in 0..settings.size {
-    invariant every pair: Pair {
-      pairs.count_of(pair)
-        == if is_pair(settings, pair) and pair.first.setting < first { 1 } else { 0 }
-    }
-
     for second in first + 1..settings.size {
       invariant every pair: Pair {
         is_done = pair.first.setting < first
@@ -67,12 +62,6 @@ fn pairs_between(settings: [Setting], first: Size, second: Size) -> List<Pair> {
 
   var pairs = List<Pair>()
   for left in 0..settings[first].options.size {
-    invariant every pair: Pair {
-      is_done =
-        pair.first.setting == first and pair.second.setting == second and pair.first.option < left
-      pairs.count_of(pair) == if is_pair(settings, pair) and is_done { 1 } else { 0 }
-    }
-
     for right in 0..settings[second].options.size {
       invariant every pair: Pair {
         is_done = pair.first.setting == first

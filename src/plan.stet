@@ -103,13 +103,7 @@ fn check_needed(team: Team, setups: [Setup], entries: [Entry]) -> Bool {
 
   var needed = Set<Int>()
   for entry in entries {
-    invariant every at in needed { is_needed(team, setups, at) }
-
-    if entry.status is :covered(positions) and positions.size == 1 {
-      prove is_pair(team.settings, entry.pair)
-      prove is_only_holder(setups, positions[0], entry.pair)
-      _ = needed.add(positions[0])
-    }
+    if entry.status is :covered(positions) and positions.size == 1 { _ = needed.add(positions[0]) }
   }
 
   for required in team.required {

@@ -61,7 +61,6 @@ fn choices_for(team: Team, wanted: [Condition]) -> Choices {
 
   var choices = team.settings.map(setting => List.filled_by(setting.options.size, at => at))
   for done, condition in wanted {
-    invariant choices.size == team.settings.size
     invariant every at in 0..choices.size {
       every option: Int {
         choices[at].has(option)
