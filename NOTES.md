@@ -32,3 +32,5 @@
 - Only one mistake in a file is reported, and those in `setting` lines come before those in rules.
 - Names can't contain `,`, `|`, `=` or control characters. A setting's name can't contain `:` or
   `(`, a tester's `:` or `/`, or a machine's `:`.
+- Any white space counts as a space, including a no-break space.
+- `!=` always means "none of these", so a setting whose name ends in `!` needs a space before `=`.

@@ -57,13 +57,13 @@ fn split_lines(text: Str) -> List<Line> {
   for index, whole in text.trim_prefix("\u{feff}").lines() {
     content = unicode.trim(without_comment(whole))
     if content.is_empty() { continue }
-    (word, rest) = unicode.split_prefix_where(content, c => not c.is_space())
+    word = first_word(content)
     keyword = keyword_named(word) else fail Mistake {
       line_number: index + 1,
       message: "a line starts with setting, forbid, require, machine or testing, not \"{word}\"",
     }
 
-    lines.push(Line { number: index + 1, keyword, rest: unicode.trim(rest) })
+    lines.push(Line { number: index + 1, keyword, rest: unicode.trim(content[word.size..]) })
   }
 
   lines
@@ -72,14 +72,16 @@ fn split_lines(text: Str) -> List<Line> {
 // Inside a line, a comment's # has to stand alone, since Windows has a theme "High Contrast #1".
 fn without_comment(line: Str) -> Str {
   if unicode.trim(line).starts_with("#") { return "" }
-  for at, byte in line.bytes {
-    is_alone =
-      byte == '#' and line[at - 1].is_space() and (at + 1 == line.size or line[at + 1].is_space())
-    if is_alone { return line[..at] }
+  var is_after_space = false
+  for (at, c) in unicode.char_indices(line) {
+    if c == '#' and is_after_space and first_word(line[at..]) == "#" { return line[..at] }
+    is_after_space = c.is_space()
   }
 
   line
 }
+
+fn first_word(text: Str) -> Str { unicode.split_prefix_where(text, c => not c.is_space()).0 }
 
 fn add_line(edit team: Team, line: Line) {
   match line.keyword {
@@ -205,7 +207,7 @@ fn read_option(setting: Setting, text: Str) -> Size {
 // Reads "5 min".
 fn read_minutes(text: Str) -> Minutes {
   written = unicode.trim(text)
-  if written.strip_suffix("min") is some(digits) and digits.trim().to_u64() is some(number) {
+  if written.strip_suffix("min") is some(count) and unicode.trim(count).to_u64() is some(number) {
     return Minutes.of(number) else fail Problem { message: "\"{written}\" is too long a time" }
   }
 

@@ -1,3 +1,6 @@
+import ./drawn_file
+import ./model
+
 const two_settings = "setting System: Windows, macOS, Linux\nsetting Reader: NVDA, VoiceOver\n"
 
 fn mistake_in(text: Str) -> Text {
@@ -40,6 +43,11 @@ test "reads every kind of line, in any order" {
   }
 }
 
+test "a team that's written out in any way is read back the same" (seed: Int) {
+  file = drawn_file.write(model.demanding_team(seed), seed)
+  expect read_team(file.text) == file.team
+}
+
 test "names match whatever their case and spacing, in a file from Notepad" {
   team = read_team(
     "\u{feff}setting Thème: High Contrast #1, 4.5:1\r\nSetting\tB: x\r\n"
@@ -48,6 +56,11 @@ test "names match whatever their case and spacing, in a file from Notepad" {
 
   expect team.settings[0].options == ["High Contrast #1", "4.5:1"]
   expect team.machines[0].runs == [Condition { setting: 0, options: [0] }]
+}
+
+test "a no-break space is a space, in a time and around a comment's #" {
+  team = read_team("{two_settings}setting Zoom (5\u{a0}min): 1, 2\u{a0}#\u{a0}or 4\nmachine A / PC")
+  expect team.settings[2] == Setting { name: "Zoom", options: ["1", "2"], change_minutes: 5 }
 }
 
 test "says what's wrong with a setting" {
