@@ -156,8 +156,35 @@ fn read_requirement(settings: [Setting], line: Line) -> Requirement {
   Requirement { line_number: line.number, pattern: read_pattern(settings, line.rest) }
 }
 
+// The position of the option that's written here.
+spec fn option_named(setting: Setting, written: Str) -> Size? {
+  find_name(setting.options, tidy_name(written))
+}
+
+// Whether a list such as "NVDA | JAWS" has this option.
+spec fn is_listed(setting: Setting, listed: Str, option: Int) -> Bool {
+  any written in listed.split('|') { option_named(setting, written) == option }
+}
+
+// The condition is about the setting that's named before the sign. After `=` it has just the
+// options that are listed, and after `!=` just those that aren't.
+spec fn is_meaning_of(settings: [Setting], text: Str, condition: Condition) -> Bool {
+  (left, some(listed)) = text.cut('=') else return false
+  setting = settings.get(condition.setting) else return false
+  is_same_name(setting.name, tidy_name(left.trim_suffix("!"))) and every option: Int {
+    condition.options.has(option)
+      == (0 <= option < setting.options.size
+        and is_listed(setting, listed, option) != left.ends_with("!"))
+  }
+}
+
 // Reads "Reader = NVDA | JAWS, System != Windows".
 fn read_pattern(settings: [Setting], text: Str) -> Pattern {
+  claim if succeeds {
+    result.size == text.parts(',').size
+      and every at, written in text.parts(',') { is_meaning_of(settings, written, result[at]) }
+  }
+
   var pattern = List<Condition>()
   for written in text.split(',') {
     condition = read_condition(settings, written)
@@ -173,6 +200,8 @@ fn read_pattern(settings: [Setting], text: Str) -> Pattern {
 }
 
 fn read_condition(settings: [Setting], text: Str) -> Condition {
+  claim if succeeds { is_meaning_of(settings, text, result) }
+
   (left, some(right)) = text.cut('=')
     else fail Problem { message: "expected \"SETTING = OPTION\", not \"{unicode.trim(text)}\"" }
 
@@ -181,15 +210,7 @@ fn read_condition(settings: [Setting], text: Str) -> Condition {
   position = settings.find_where(setting => is_same_name(setting.name, name))
     else fail Problem { message: "there's no setting called \"{name}\"" }
 
-  setting = settings[position]
-  var is_named = List.filled(setting.options.size, false)
-  for written in right.split('|') { is_named[read_option(setting, written)] = true }
-
-  var options = List<Int>()
-  for option, was_named in is_named {
-    if was_named != is_negated { options.push(option) }
-  }
-
+  options = read_options(settings[position], right, is_negated)
   if options.is_empty() {
     fail Problem { message: "this leaves \"{name}\" with no option" }
   }
@@ -197,7 +218,41 @@ fn read_condition(settings: [Setting], text: Str) -> Condition {
   Condition { setting: position, options }
 }
 
+// Reads "NVDA | JAWS". If that came after `!=`, the result is all the other options.
+fn read_options(setting: Setting, listed: Str, is_negated: Bool) -> List<Int> {
+  claim if succeeds {
+    every option: Int {
+      result.has(option)
+        == (0 <= option < setting.options.size and is_listed(setting, listed, option) != is_negated)
+    }
+  }
+
+  var is_named = List.filled(setting.options.size, false)
+  names = listed.split('|').list()
+  for done, written in names {
+    invariant every option, was_named in is_named {
+      was_named == any earlier in names[..done] { option_named(setting, earlier) == option }
+    }
+
+    is_named[read_option(setting, written)] = true
+  }
+
+  prove every option, was_named in is_named { was_named == is_listed(setting, listed, option) }
+  var options = List<Int>()
+  for option, was_named in is_named {
+    invariant every other: Int {
+      options.has(other) == (0 <= other < option and is_named[other] != is_negated)
+    }
+
+    if was_named != is_negated { options.push(option) }
+  }
+
+  options
+}
+
 fn read_option(setting: Setting, text: Str) -> Size {
+  claim if succeeds { option_named(setting, text) == result }
+
   name = read_name(text, "an option")
   find_name(setting.options, name) else fail Problem {
     message: "\"{setting.name}\" has no option \"{name}\", only {setting.options.join(", ")}",
@@ -214,9 +269,11 @@ fn read_minutes(text: Str) -> Minutes {
   fail Problem { message: "expected whole minutes, as in \"5 min\", not \"{written}\"" }
 }
 
-// Each run of white space becomes one space. `kind` says what the name is of, for messages.
+// `kind` says what the name is of, for messages.
 fn read_name(text: Str, kind: Str) -> Text {
-  name = unicode.words(text).join(" ")
+  claim if succeeds { result == tidy_name(text) }
+
+  name = tidy_name(text)
   if name.is_empty() { fail Problem { message: "the name of {kind} is missing" } }
   for c in name.chars {
     if c is ',' | '|' | '=' {
@@ -231,10 +288,18 @@ fn read_name(text: Str, kind: Str) -> Text {
   name
 }
 
+// Each run of white space becomes one space.
+fn tidy_name(text: Str) -> Text { unicode.words(text).join(" ") }
+
 fn is_same_name(a: Str, b: Str) -> Bool { unicode.name_key(a) == unicode.name_key(b) }
 
 // Case makes no difference.
 pub fn find_name(names: [Text], wanted: Str) -> Size? {
+  claim if result is some(at) { at < names.size and is_same_name(names[at], wanted) }
+  claim if result is none {
+    every name in names { not is_same_name(name, wanted) }
+  }
+
   key = unicode.name_key(wanted)
   names.find_where(name => unicode.name_key(name) == key)
 }
