@@ -1,4 +1,6 @@
 // Reads a team's file. README.md describes the format.
+part meaning
+
 import unicode
 import ./team { Condition, Machine, Minutes, Mistake, Pattern, Requirement, Setting, Team }
 
@@ -13,6 +15,12 @@ data Line { number: Int, keyword: Keyword, rest: Str }
 data Problem { message: Text }
 
 pub fn read_team(text: Str) -> Team {
+  claim if succeeds {
+    split_lines(text) returns lines
+      and has_every_line(result, lines)
+      and has_only_lines(result, lines)
+  }
+
   // The settings are read first, so that a line can name one that's declared below it.
   lines = split_lines(text).sorted_by(line => line.keyword != :setting)
   if lines.filter(line => line.keyword == :testing).get(1) is some(second) {
@@ -20,10 +28,16 @@ pub fn read_team(text: Str) -> Team {
   }
 
   var team = Team { test_minutes: default_test_minutes }
-  for line in lines {
+  for done, line in lines {
+    invariant has_every_line(team, lines[..done])
+    invariant has_only_lines(team, lines)
+
+    spec before = team
     add_line(edit team, line) catch problem {
       fail Mistake { line_number: line.number, message: problem.message }
     }
+
+    proof nothing_is_made_up(before, team, lines, done)
   }
 
   if team.settings.size < 2 {
@@ -84,6 +98,13 @@ fn without_comment(line: Str) -> Str {
 fn first_word(text: Str) -> Str { unicode.split_prefix_where(text, c => not c.is_space()).0 }
 
 fn add_line(edit team: Team, line: Line) {
+  claim if succeeds { has_line(team, line) }
+  claim every other: Line {
+    if has_line(old team, other) { has_line(team, other) }
+  }
+
+  claim if succeeds { adds_only(old team, team, line) }
+
   match line.keyword {
     :setting => add_setting(edit team, line.rest)
     :forbidden => team.forbidden.push(read_pattern(team.settings, line.rest))
@@ -130,6 +151,15 @@ fn add_setting(edit team: Team, text: Str) {
 
 // Reads "Ann / Laptop: System = Windows", where the conditions are optional.
 fn add_machine(edit team: Team, text: Str) {
+  claim if succeeds {
+    team.machines.last() is some(added)
+      and team.machines == (old team.machines) + [added]
+      and is_machine_of(team.settings, team.testers, text, added)
+  }
+
+  claim (old team.testers).is_prefix_of(team.testers)
+  claim if fails { team.machines == old team.machines }
+
   (heading, conditions) = text.cut(':')
   (written_tester, some(written_name)) = heading.cut('/')
     else fail Problem { message: "expected a tester and a machine, as in \"machine Ann / Laptop\"" }
@@ -156,34 +186,9 @@ fn read_requirement(settings: [Setting], line: Line) -> Requirement {
   Requirement { line_number: line.number, pattern: read_pattern(settings, line.rest) }
 }
 
-// The position of the option that's written here.
-spec fn option_named(setting: Setting, written: Str) -> Size? {
-  find_name(setting.options, tidy_name(written))
-}
-
-// Whether a list such as "NVDA | JAWS" has this option.
-spec fn is_listed(setting: Setting, listed: Str, option: Int) -> Bool {
-  any written in listed.split('|') { option_named(setting, written) == option }
-}
-
-// The condition is about the setting that's named before the sign. After `=` it has just the
-// options that are listed, and after `!=` just those that aren't.
-spec fn is_meaning_of(settings: [Setting], text: Str, condition: Condition) -> Bool {
-  (left, some(listed)) = text.cut('=') else return false
-  setting = settings.get(condition.setting) else return false
-  is_same_name(setting.name, tidy_name(left.trim_suffix("!"))) and every option: Int {
-    condition.options.has(option)
-      == (0 <= option < setting.options.size
-        and is_listed(setting, listed, option) != left.ends_with("!"))
-  }
-}
-
 // Reads "Reader = NVDA | JAWS, System != Windows".
 fn read_pattern(settings: [Setting], text: Str) -> Pattern {
-  claim if succeeds {
-    result.size == text.parts(',').size
-      and every at, written in text.parts(',') { is_meaning_of(settings, written, result[at]) }
-  }
+  claim if succeeds { is_pattern_of(settings, text, result) }
 
   var pattern = List<Condition>()
   for written in text.split(',') {

@@ -1,0 +1,125 @@
+// What the lines of a team's file mean. The parser's claims are stated in these terms.
+part of parse
+
+// The position of the option that's written here.
+spec fn option_named(setting: Setting, written: Str) -> Size? {
+  find_name(setting.options, tidy_name(written))
+}
+
+// Whether a list such as "NVDA | JAWS" has this option.
+spec fn is_listed(setting: Setting, listed: Str, option: Int) -> Bool {
+  any written in listed.split('|') { option_named(setting, written) == option }
+}
+
+// The condition is about the setting that's named before the sign. After `=` it has just the
+// options that are listed, and after `!=` just those that aren't.
+spec fn is_meaning_of(settings: [Setting], text: Str, condition: Condition) -> Bool {
+  (left, some(listed)) = text.cut('=') else return false
+  setting = settings.get(condition.setting) else return false
+  is_same_name(setting.name, tidy_name(left.trim_suffix("!"))) and every option: Int {
+    condition.options.has(option)
+      == (0 <= option < setting.options.size
+        and is_listed(setting, listed, option) != left.ends_with("!"))
+  }
+}
+
+// There's one condition for each part between commas.
+spec fn is_pattern_of(settings: [Setting], text: Str, pattern: [Condition]) -> Bool {
+  pattern.size == text.parts(',').size
+    and every at, written in text.split(',') { is_meaning_of(settings, written, pattern[at]) }
+}
+
+// The machine has the tester, the name and the conditions that "Ann / Laptop: …" gives.
+spec fn is_machine_of(settings: [Setting], testers: [Text], text: Str, machine: Machine) -> Bool {
+  (heading, conditions) = text.cut(':')
+  (tester, some(name)) = heading.cut('/') else return false
+  machine.tester < testers.size
+    and is_same_name(testers[machine.tester], tidy_name(tester))
+    and machine.name == tidy_name(name)
+    and if conditions is some(listed) {
+      is_pattern_of(settings, listed, machine.runs)
+    } else {
+      machine.runs.is_empty()
+    }
+}
+
+spec fn gives_rule(team: Team, line: Line, rule: [Condition]) -> Bool {
+  line.keyword == :forbidden and is_pattern_of(team.settings, line.rest, rule)
+}
+
+spec fn gives_requirement(team: Team, line: Line, required: Requirement) -> Bool {
+  line.keyword == :required
+    and line.number == required.line_number
+    and is_pattern_of(team.settings, line.rest, required.pattern)
+}
+
+spec fn gives_machine(team: Team, line: Line, machine: Machine) -> Bool {
+  line.keyword == :machine and is_machine_of(team.settings, team.testers, line.rest, machine)
+}
+
+spec fn has_line(team: Team, line: Line) -> Bool {
+  opaque
+  match line.keyword {
+    :forbidden => any rule in team.forbidden { gives_rule(team, line, rule) }
+    :required => any required in team.required { gives_requirement(team, line, required) }
+    :machine => any machine in team.machines { gives_machine(team, line, machine) }
+    :setting | :testing => true
+  }
+}
+
+// No rule, required setup or machine is lost.
+spec fn has_every_line(team: Team, lines: [Line]) -> Bool {
+  every line in lines { has_line(team, line) }
+}
+
+// None is made up.
+spec fn has_only_lines(team: Team, lines: [Line]) -> Bool {
+  opaque
+  (every rule in team.forbidden {
+    any line in lines { gives_rule(team, line, rule) }
+  })
+    and (every required in team.required {
+      any line in lines { gives_requirement(team, line, required) }
+    })
+    and every machine in team.machines {
+      any line in lines { gives_machine(team, line, machine) }
+    }
+}
+
+// Whatever is new comes from this line, and the names that were there keep their positions.
+spec fn adds_only(before: Team, after: Team, line: Line) -> Bool {
+  before.settings.is_prefix_of(after.settings)
+    and before.testers.is_prefix_of(after.testers)
+    and (every rule in after.forbidden {
+      before.forbidden.has(rule) or gives_rule(after, line, rule)
+    })
+    and (every required in after.required {
+      before.required.has(required) or gives_requirement(after, line, required)
+    })
+    and every machine in after.machines {
+      before.machines.has(machine) or gives_machine(after, line, machine)
+    }
+}
+
+proof fn nothing_is_made_up(before: Team, after: Team, lines: [Line], at: Size) {
+  require at < lines.size, has_only_lines(before, lines), adds_only(before, after, lines[at])
+  claim has_only_lines(after, lines)
+
+  prove every line in lines {
+    every rule in before.forbidden {
+      if gives_rule(before, line, rule) { gives_rule(after, line, rule) }
+    }
+  }
+
+  prove every line in lines {
+    every required in before.required {
+      if gives_requirement(before, line, required) { gives_requirement(after, line, required) }
+    }
+  }
+
+  prove every line in lines {
+    every machine in before.machines {
+      if gives_machine(before, line, machine) { gives_machine(after, line, machine) }
+    }
+  }
+}
