@@ -2,12 +2,37 @@
 import random
 import ./draft { Draft }
 import ./pairs { Choice, all_pairs }
-import ./setups { Setup, matches }
+import ./setups { Setup, is_testable, is_workable, matches, meets_all }
 import ./shrink
 import ./solver
 import ./team { Condition, Mistake, Requirement, Team }
 
+pub spec fn can_be_tested(team: Team, wanted: [Condition]) -> Bool {
+  any setup: Setup { is_testable(team, setup) and meets_all(setup, wanted) }
+}
+
+// It names the line of a required setup that really can't be tested, and gives the true reason.
+pub spec fn is_true_refusal(team: Team, mistake: Mistake) -> Bool {
+  any required in team.required {
+    mistake.line_number == required.line_number
+      and not can_be_tested(team, required.pattern)
+      and mistake.message == reason_for(team, required)
+  }
+}
+
+spec fn reason_for(team: Team, required: Requirement) -> Str {
+  if any setup: Setup {
+    is_workable(team, setup) and meets_all(setup, required.pattern)
+  } {
+    "no tester's machine can run this required setup"
+  } else {
+    "this required setup can't avoid the forbidden combinations"
+  }
+}
+
 pub fn choose_setups(team: Team) -> List<Setup> {
+  claim if fails mistake { is_true_refusal(team, mistake) }
+
   var rng = random.new(1)  // The seed is fixed, so that a file always gives the same plan.
   var draft = Draft.new(team.settings)
 
@@ -31,6 +56,8 @@ pub fn choose_setups(team: Team) -> List<Setup> {
 
 // Returns a testable setup with the wanted options and many new pairs, if there's any.
 fn useful_setup(team: Team, draft: Draft, wanted: [Condition], edit rng: random.Rng) -> Setup? {
+  claim (result is not none) == can_be_tested(team, wanted)
+
   var chosen = wanted.map(each => Choice { setting: each.setting, option: each.options[0] })
   var open = List.filled_by(team.settings.size, at => at)
   open.retain(setting => not wanted.any(condition => condition.setting == setting))
@@ -50,6 +77,8 @@ fn useful_setup(team: Team, draft: Draft, wanted: [Condition], edit rng: random.
 }
 
 fn refusal(team: Team, required: Requirement) -> Mistake {
+  claim result.line_number == required.line_number and result.message == reason_for(team, required)
+
   example = solver.find_workable(team, required.pattern, List.filled(team.settings.size, 0))
   message = if example is none {
     "this required setup can't avoid the forbidden combinations"

@@ -1,5 +1,7 @@
 // These tests run the real main on a simulated machine.
 import server/scenarios { CommandResult, run_command, start_command }
+import ./drawn_file
+import ./model
 
 const small_team = """
   setting System (40 min): Windows, macOS
@@ -88,6 +90,29 @@ test "a mistake in the file exits with 1, and prints no plan" with scenarios {
     expect run_command("-", input: [0xff])
       == CommandResult { exit_code: 1, stderr: "combos: the file isn't UTF-8 text\n" }
   })
+}
+
+test "a file is refused just when a required setup can't be tested, and says why" (seed: Int) {
+  drawn_file.File { text, team } = drawn_file.write(model.hopeful_team(seed), seed)
+  (workable, testable) = (model.all_workable(team), model.all_testable(team))
+  var true_refusals = List<Mistake>()
+  for required in team.required {
+    if testable.any(setup => model.fits(setup, required.pattern)) { continue }
+    message = if workable.any(setup => model.fits(setup, required.pattern)) {
+      "no tester's machine can run this required setup"
+    } else {
+      "this required setup can't avoid the forbidden combinations"
+    }
+
+    true_refusals.push(Mistake { line_number: required.line_number, message })
+  }
+
+  _ = output_for(text, none) catch Mistake(mistake) {
+    expect true_refusals.has(mistake)
+    return
+  }
+
+  expect true_refusals == []
 }
 
 test "a missing file or a wrong command line exits with 2" with scenarios {

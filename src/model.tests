@@ -45,6 +45,20 @@ pub fn demanding_team(seed: Int) -> Team {
   team
 }
 
+// Like demanding_team, with 1 or 2 more required setups that take no notice of rules or machines.
+pub fn hopeful_team(seed: Int) -> Team {
+  var rng = random.stream(seed, 4), team = demanding_team(seed)
+  for line_number in 100..100 + rng.between(1, 2) {
+    size = rng.between(1, team.settings.size)
+    pattern = random_pattern(edit rng, team, size)
+      .map(condition => Condition { ..condition, options: [condition.options[0]] })
+    team.required.push(Requirement { line_number, pattern })
+  }
+
+  rng.shuffle(edit team.required)
+  team
+}
+
 pub fn random_pattern(edit rng: random.Rng, team: Team, size: Int) -> Pattern {
   var pattern = List<Condition>()
   for setting in rng.sample(List.filled_by(team.settings.size, at => at), size) {

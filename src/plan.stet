@@ -1,5 +1,5 @@
 // Makes the plan. The searches only propose one, and the checks here decide whether it's printed.
-import ./cover
+import ./cover { can_be_tested, is_true_refusal }
 import ./coverage { Entry, is_true_account }
 import ./pairs { Pair, has_pair, is_pair }
 import ./setups { Setup, is_forbidden, is_testable, is_workable, matches, meets_all }
@@ -53,8 +53,9 @@ spec fn is_good(team: Team, jobs: [Job], entries: [Entry]) -> Bool {
     }
 }
 
-// Fails if a required setup can't be tested.
 pub fn make_plan(team: Team) -> Plan {
+  claim succeeds == every required in team.required { can_be_tested(team, required.pattern) }
+  claim if fails mistake { is_true_refusal(team, mistake) }
   claim if succeeds {
     is_true_account(team, setups_in(result.jobs), result.entries)
   }
