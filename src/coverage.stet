@@ -13,14 +13,22 @@ spec fn is_possible(team: Team, pair: Pair) -> Bool {
   any setup: Setup { is_workable(team, setup) and has_pair(setup, pair) }
 }
 
+spec fn is_increasing(positions: [Int]) -> Bool {
+  every at in 1..positions.size { positions[at - 1] < positions[at] }
+}
+
+spec fn is_covered(setups: [Setup], pair: Pair) -> Bool {
+  any setup in setups { has_pair(setup, pair) }
+}
+
 spec fn is_right(team: Team, setups: [Setup], entry: Entry) -> Bool {
-  is_covered = any setup in setups { has_pair(setup, entry.pair) }
+  is_held = is_covered(setups, entry.pair)
   match entry.status {
-    :covered(positions) => is_covered and every at: Int {
+    :covered(positions) => is_held and is_increasing(positions) and every at: Int {
       positions.has(at) == (0 <= at < setups.size and has_pair(setups[at], entry.pair))
     }
-    :impossible => not is_covered and not is_possible(team, entry.pair)
-    :uncovered => not is_covered and is_possible(team, entry.pair)
+    :impossible => not is_held and not is_possible(team, entry.pair)
+    :uncovered => not is_held and is_possible(team, entry.pair)
   }
 }
 
@@ -53,8 +61,24 @@ fn entry_for(team: Team, setups: [Setup], pair: Pair) -> Entry {
 
 pub data Totals { covered: Int, impossible: Int, uncovered: Int }
 
+// Each count is said in terms of the setups and the rules, and not of the entries' labels.
+spec fn are_true_totals(team: Team, setups: [Setup], entries: [Entry], totals: Totals) -> Bool {
+  totals.covered == entries.count(entry => is_covered(setups, entry.pair))
+    and totals.impossible == entries.count(
+      entry => not is_covered(setups, entry.pair) and not is_possible(team, entry.pair)
+    )
+    and totals.uncovered == entries.count(
+      entry => not is_covered(setups, entry.pair) and is_possible(team, entry.pair)
+    )
+}
+
 pub fn totals(entries: [Entry]) -> Totals {
   claim result.covered + result.impossible + result.uncovered == entries.size
+  claim every team: Team {
+    every setups: List<Setup> {
+      if is_true_account(team, setups, entries) { are_true_totals(team, setups, entries, result) }
+    }
+  }
 
   Totals {
     covered: entries.count(entry => entry.status is :covered(_)),

@@ -1,5 +1,6 @@
 import random
 import ./model
+import ./pairs { Choice }
 
 test "agrees with trying every setup" (seed: Int, count: u8) {
   team = model.random_team(seed)
@@ -29,4 +30,18 @@ test "agrees with trying every setup" (seed: Int, count: u8) {
   }
 
   expect unseen.is_empty()
+}
+
+test "each total counts its own kind of entry" {
+  pair = Pair { first: Choice { setting: 0, option: 0 }, second: Choice { setting: 1, option: 0 } }
+  statuses: List<Status> = [
+    :uncovered,
+    :covered([0, 1, 2, 3]),
+    :impossible,
+    :uncovered,
+    :impossible,
+    :uncovered,
+  ]
+  expect totals(statuses.map(status => Entry { pair, status }))
+    == Totals { covered: 1, impossible: 2, uncovered: 3 }
 }
