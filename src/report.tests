@@ -1,87 +1,178 @@
-// Reads the printed plan back, and compares it with the model. A random team's names have no
-// spaces.
+// Reads the list of setups from a printed plan, and works out from the model what all the rest of
+// it has to say.
+import ./drawn_file
 import ./model
+import ./parse
+import ./share { Job }
 
-fn words_of(line: Str) -> List<Text> { line.words().map(word => "{word.trim_suffix(",")}") }
+test "all of a drawn file's printed plan agrees with the model" (seed: Int) {
+  drawn_file.File { text, team } = drawn_file.write(model.demanding_team(seed), seed)
+  read = parse.read_team(text)
+  printed = rows_of(whole_plan(read, plan.make_plan(read)))
 
-// The lines under a heading that aren't blank, as lists of words.
-fn section(printed: Str, heading: Str) -> List<List<Text>> {
-  (_, some(rest)) = printed.cut_text("# {heading}\n") else panic("no section {heading}")
-  rest.cut('#').0.lines().filter(line => not line.is_blank()).map(line => words_of(line))
+  jobs = listed_jobs(team, printed)
+  setups = jobs.map(job => job.setup)
+  model.expect_good_cover(team, setups)
+  expect jobs.all(job => model.fits(job.setup, team.machines[job.machine].runs))
+  expect jobs.map(job => team.machines[job.machine].tester).is_sorted()
+
+  var expected = expected_summary(team, setups) + expected_list(team, jobs)
+  for tester in 0..team.testers.size { expected.append(expected_worksheet(team, jobs, tester)) }
+  expect printed == expected + expected_coverage(team, setups)
 }
 
-fn setup_named(team: Team, names: [Text]) -> List<Int> {
-  List.filled_by(team.settings.size, at => {
-    team.settings[at].options.find(names[at]) else panic("no option {names[at]}")
+// A line that isn't blank. Two spaces or more separate its cells, and no name has two in a row.
+type Row = List<Text>
+
+fn rows_of(printed: Str) -> List<Row> {
+  printed.lines().filter(line => not line.is_blank()).map(line => {
+    line.split_text("  ").filter(cell => not cell.is_blank()).map(cell => "{cell.trim()}")
   })
 }
 
-test "the printed setups, worksheets, table and totals all agree with the model" (seed: Int) {
-  team = model.demanding_team(seed)
-  printed = whole_plan(team, plan.make_plan(team))
-
-  rows = copy section(printed, "Setups")[1..]
-  setups = rows.map(row => setup_named(team, row[3..]))
-  model.expect_good_cover(team, setups)
-  for at, row in rows {
-    expect row[0] == "{at + 1}"
-    expect team.machines.any(machine => {
-      (team.testers[machine.tester], machine.name) == (row[1], row[2])
-        and model.fits(setups[at], machine.runs)
+fn listed_jobs(team: Team, printed: [Row]) -> List<Job> {
+  heading = printed.find(["# Setups"]) else panic("no list of setups")
+  var jobs = List<Job>()
+  for row in printed[heading + 2..] {
+    if row.size == 1 { break }
+    machine = team.machines.find_where(each => [team.testers[each.tester], each.name] == row[1..3])
+    setup = List.filled_by(team.settings.size, at => {
+      team.settings[at].options.find(row[3 + at]) else panic("no option {row[3 + at]}")
     })
+
+    jobs.push(Job { machine: machine else panic("no machine {row[2]}"), setup })
   }
 
-  for required in team.required {
-    expect rows.any(
-      row => row.has("(required)") and model.fits(setup_named(team, row[3..]), required.pattern)
-    )
-  }
-
-  for tester in team.testers {
-    expect worksheet_rows(team, section(printed, "Worksheet for {tester}"))
-      == rows.filter(row => row[1] == tester).map(row => [row[0]] + row[2..3 + team.settings.size])
-  }
-
-  table = section(printed, "Coverage").filter(row => row[2] != "Where")
-  expect table.sorted() == expected_table(team, setups).sorted()
-
-  summary = section(printed, "Summary")
-  expect summary[0][0] == "{setups.size}" and summary[0][3] == "{table.size}"
-  for at, word in ["setup", "impossible", "left"] {
-    expect summary[at + 1][0] == "{table.count(row => row[2].starts_with(word))}"
-  }
+  jobs
 }
 
-// Each row has a setup's number, its machine and its options.
-fn worksheet_rows(team: Team, lines: [List<Text>]) -> List<List<Text>> {
-  var rows = List<List<Text>>()
-  for at, line in lines {
-    if line[0] != "[" { continue }
-    options = lines[at + 1..at + 1 + team.settings.size].map(words => words[1])
-    rows.push([line[3], line[5]] + options)
+fn counted(count: Int, noun: Str) -> Text {
+  if count == 1 { "1 {noun}" } else { "{count} {noun}s" }
+}
+
+fn expected_summary(team: Team, setups: [List<Int>]) -> List<Row> {
+  all = model.pairs_in(model.all_workable(Team { ..team, forbidden: [] })).size
+  workable = model.pairs_in(model.all_workable(team)).size
+  covered = model.pairs_in(setups).size
+  var rows: List<Row> = [
+    ["# Summary"],
+    ["{counted(setups.size, "setup")} for {counted(all, "pair")} of options:"],
+    ["{covered} covered"],
+    ["{all - workable} impossible, because of the forbidden combinations"],
+    ["{workable - covered} left uncovered, because no tester's machine can run them"],
+  ]
+
+  // An option should be missing from the plan only if it can't be tested.
+  testable = model.all_testable(team)
+  for at, setting in team.settings {
+    for option, name in setting.options {
+      if testable.all(setup => setup[at] != option) {
+        rows.push(["No setup has {setting.name} = {name}."])
+      }
+    }
   }
 
   rows
 }
 
-fn expected_table(team: Team, setups: [List<Int>]) -> List<List<Text>> {
-  workable = model.pairs_in(model.all_workable(team))
-  var table = List<List<Text>>()
-  for (a, x, b, y) in model.pairs_in(model.all_workable(Team { ..team, forbidden: [] })) {
-    var numbers = List<Text>()
-    for at, setup in setups {
-      if setup[a] == x and setup[b] == y { numbers.push("{at + 1}") }
-    }
+fn expected_list(team: Team, jobs: [Job]) -> List<Row> {
+  var rows: List<Row> = [["# Setups"], ["Setup", "Tester", "Machine"]]
+  rows[1].append(team.settings.map(setting => setting.name))
+  var unmet = copy team.required
+  for at, job in jobs {
+    machine = team.machines[job.machine]
+    var row: Row = ["{at + 1}", team.testers[machine.tester], machine.name]
+    for index, option in job.setup { row.push(team.settings[index].options[option]) }
 
-    status = match numbers.size {
-      0 if workable.has((a, x, b, y)) => "left uncovered"
-      0 => "impossible"
-      1 => "setup"
-      else => "setups"
-    }
-
-    table.push(words_of("s{a}o{x} s{b}o{y} {status}") + numbers)
+    // A setup is marked just if it meets a line that none above it did.
+    unmet_before = unmet.size
+    unmet.retain(required => not model.fits(job.setup, required.pattern))
+    if unmet.size < unmet_before { row.push("(required)") }
+    rows.push(row)
   }
 
-  table
+  rows
+}
+
+// This follows the tester through the plan, and remembers what's on each of their machines.
+fn expected_worksheet(team: Team, jobs: [Job], tester: Size) -> List<Row> {
+  var installed = Map<Int, List<Int>>(), steps = List<Row>(), count = 0, reconfiguring = 0
+  for at, job in jobs {
+    machine = team.machines[job.machine]
+    if machine.tester != tester { continue }
+    var options = List<Row>(), minutes = 0
+    for index, setting in team.settings {
+      var row: Row = [setting.name, setting.options[job.setup[index]]]
+      if installed.get(job.machine) is some(before) and before[index] != job.setup[index] {
+        row.push("(change from {setting.options[before[index]]})")
+        minutes += setting.change_minutes
+      }
+
+      options.push(row)
+    }
+
+    changes = if installed.has(job.machine) { ", after {hours(minutes)} of changes" } else { "" }
+    steps.push(["[ ] Setup {at + 1} on {machine.name}{changes}"])
+    steps.append(options)
+    steps.push(["Notes:"])
+    installed[job.machine] = job.setup
+    count += 1
+    reconfiguring += minutes
+  }
+
+  times =
+    "{hours(count * team.test_minutes)} of testing and {hours(reconfiguring)} of reconfiguring"
+  total = if count == 0 {
+    "There's nothing for you to test in this plan."
+  } else {
+    "{counted(count, "setup")}: about {times}."
+  }
+
+  top: List<Row> = [["# Worksheet for {team.testers[tester]}"], [total]]
+  top + steps
+}
+
+fn hours(minutes: Int) -> Text {
+  match (minutes / 60, minutes % 60) {
+    (0, rest) => "{rest} min"
+    (whole, 0) => "{whole} h"
+    (whole, rest) => "{whole} h {rest} min"
+  }
+}
+
+fn expected_coverage(team: Team, setups: [List<Int>]) -> List<Row> {
+  workable = model.pairs_in(model.all_workable(team))
+  var rows: List<Row> = [["# Coverage"]]
+  for a, first in team.settings {
+    for b, second in team.settings {
+      if b <= a { continue }
+      rows.push([first.name, second.name, "Where"])
+      for x, left in first.options {
+        for y, right in second.options {
+          rows.push([left, right, expected_status(setups, workable, (a, x, b, y))])
+        }
+      }
+    }
+  }
+
+  rows
+}
+
+fn expected_status(
+  setups: [List<Int>],
+  workable: Set<(Int, Int, Int, Int)>,
+  pair: (Int, Int, Int, Int),
+) -> Text {
+  (a, x, b, y) = pair
+  var numbers = List<Text>()
+  for at, setup in setups {
+    if setup[a] == x and setup[b] == y { numbers.push("{at + 1}") }
+  }
+
+  match numbers.size {
+    0 if workable.has(pair) => "left uncovered"
+    0 => "impossible"
+    1 => "setup {numbers[0]}"
+    else => "setups {numbers.join(", ")}"
+  }
 }
