@@ -35,8 +35,17 @@ pub fn is_forbidden(team: Team, setup: [Int]) -> Bool {
   team.forbidden.any(rule => matches(setup, rule))
 }
 
+// The sum of the times of the settings that differ.
+pub spec fn minutes_between(team: Team, from: [Int], to: [Int]) -> Int {
+  range_list(0, team.settings.size).sum(at => {
+    if from.get(at) == to.get(at) { 0 } else { team.settings.get(at)?.change_minutes else 0 }
+  })
+}
+
 // How long it takes to turn one setup into another.
 pub fn change_minutes(team: Team, from: [Int], to: [Int]) -> Int {
+  claim result == minutes_between(team, from, to)
+
   var total = 0
   for at, setting in team.settings {
     if from[at] != to[at] { total += setting.change_minutes }

@@ -1,35 +1,87 @@
 // A tester's worksheet: their setups in order, each with what has to change to reach it.
 import unicode
-import ./setups { change_minutes }
+import ./setups { change_minutes, minutes_between }
 import ./share { Job }
 import ./team { Team }
 
-// `jobs` is the whole plan's, so that a setup has the same number everywhere.
+// Jobs are known by their positions in the whole plan, so a setup has the same number everywhere.
+data Step { job: Size, previous_job: Size?, change_minutes: Int }
+
+data Worksheet { steps: List<Step>, testing_minutes: Int, reconfiguring_minutes: Int }
+
+spec fn is_for(team: Team, job: Job, tester: Int) -> Bool {
+  team.machines.get(job.machine) is some(machine) and machine.tester == tester
+}
+
+// The step starts from the setup that was last on the same machine, if there was one.
+spec fn is_true_step(team: Team, jobs: [Job], step: Step) -> Bool {
+  job = jobs.get(step.job) else return false
+  previous = step.previous_job
+    else return step.change_minutes == 0
+      and every at in 0..step.job { jobs[at].machine != job.machine }
+
+  previous < step.job
+    and jobs[previous].machine == job.machine
+    and (every at in previous + 1..step.job { jobs[at].machine != job.machine })
+    and step.change_minutes == minutes_between(team, jobs[previous].setup, job.setup)
+}
+
 pub fn for_tester(team: Team, jobs: [Job], tester: Size) -> Text {
-  var steps = "", count = 0, reconfiguring = 0
+  sheet = worksheet_for(team, jobs, tester)
+  var text = "# Worksheet for {team.testers[tester]}\n\n"
+  if sheet.steps.is_empty() {
+    return text + "There's nothing for you to test in this plan.\n"
+  }
+
+  text.add("{sheet.steps.size.with_noun("setup")}: about {time_text(sheet.testing_minutes)}")
+  text.add(" of testing and {time_text(sheet.reconfiguring_minutes)} of reconfiguring.\n")
+  for step in sheet.steps { text.add(step_text(team, jobs, step)) }
+  text
+}
+
+fn worksheet_for(team: Team, jobs: [Job], tester: Size) -> Worksheet {
+  // It has each of this tester's jobs once, in the plan's order, and nobody else's.
+  claim every at, job in jobs {
+    result.steps.count(step => step.job == at) == if is_for(team, job, tester) { 1 } else { 0 }
+  }
+
+  claim every at in 1..result.steps.size { result.steps[at - 1].job < result.steps[at].job }
+  claim every step in result.steps { is_true_step(team, jobs, step) }
+  claim result.testing_minutes == result.steps.size * team.test_minutes
+  claim result.reconfiguring_minutes == result.steps.sum(step => step.change_minutes)
+
+  var steps = List<Step>()
   for at, job in jobs {
-    machine = team.machines[job.machine]
-    if machine.tester != tester { continue }
-    previous = jobs[..at].last_where(earlier => earlier.machine == job.machine)
-    steps.add("\n[ ] Setup {at + 1} on {machine.name}")
-    if previous is some(earlier) {
-      minutes = change_minutes(team, earlier.setup, job.setup)
-      steps.add(", after {time_text(minutes)} of changes")
-      reconfiguring += minutes
-    }
-
-    steps.add("\n{option_table(team, job.setup, previous?.setup)}    Notes:\n")
-    count += 1
+    if team.machines[job.machine].tester == tester { steps.push(step_for(team, jobs, at)) }
   }
 
-  heading = "# Worksheet for {team.testers[tester]}\n\n"
-  if count == 0 {
-    return "{heading}There's nothing for you to test in this plan.\n"
+  Worksheet {
+    testing_minutes: steps.size * team.test_minutes,
+    reconfiguring_minutes: steps.sum(step => step.change_minutes),
+    steps,
+  }
+}
+
+fn step_for(team: Team, jobs: [Job], at: Size) -> Step {
+  claim result.job == at and is_true_step(team, jobs, result)
+
+  job = jobs[at]
+  previous = jobs[..at].find_last_where(earlier => earlier.machine == job.machine)
+    else return Step { job: at, previous_job: none, change_minutes: 0 }
+
+  minutes = change_minutes(team, jobs[previous].setup, job.setup)
+  Step { job: at, previous_job: previous, change_minutes: minutes }
+}
+
+fn step_text(team: Team, jobs: [Job], step: Step) -> Text {
+  job = jobs[step.job]
+  previous = step.previous_job.map(at => jobs[at].setup[..])
+  var text = "\n[ ] Setup {step.job + 1} on {team.machines[job.machine].name}"
+  if previous is not none {
+    text.add(", after {time_text(step.change_minutes)} of changes")
   }
 
-  testing = time_text(count * team.test_minutes)
-  times = "{testing} of testing and {time_text(reconfiguring)} of reconfiguring"
-  "{heading}{count.with_noun("setup")}: about {times}.\n{steps}"
+  "{text}\n{option_table(team, job.setup, previous)}    Notes:\n"
 }
 
 fn option_table(team: Team, setup: [Int], previous: [Int]?) -> Text {
