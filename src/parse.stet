@@ -2,7 +2,9 @@
 part meaning
 
 import unicode
-import ./team { Condition, Machine, Minutes, Mistake, Pattern, Requirement, Setting, Team }
+import ./team {
+  Condition, Machine, Minutes, Mistake, Pattern, Requirement, Setting, Team, has_known_testers,
+}
 
 const default_change_minutes: Minutes = 1
 const default_test_minutes: Minutes = 30
@@ -15,6 +17,7 @@ data Line { number: Int, keyword: Keyword, rest: Str }
 data Problem { message: Text }
 
 pub fn read_team(text: Str) -> Team {
+  claim if succeeds { has_known_testers(result) }
   claim if succeeds {
     split_lines(text) returns lines
       and has_every_line(result, lines)

@@ -4,15 +4,15 @@ import unicode
 import ./coverage { Entry, Status }
 import ./plan { Plan }
 import ./setups { matches }
-import ./team { Team }
+import ./team { Team, has_known_testers }
 import ./worksheet
 
 pub fn whole_plan(team: Team, plan: Plan) -> Text {
-  var sections: List<Text> = [summary(team, plan), setup_list(team, plan)]
-  for tester in 0..team.testers.size {
-    sections.push(worksheet.for_tester(team, plan.jobs, tester))
-  }
+  proved require has_known_testers(team)
+  proved require every job in plan.jobs { job.machine < team.machines.size }
 
+  var sections: List<Text> = [summary(team, plan), setup_list(team, plan)]
+  sections.append(worksheet.for_everyone(team, plan.jobs))
   sections.push(coverage_table(team, plan.entries))
   sections.join("\n")
 }

@@ -24,5 +24,9 @@ pub data Team {
   test_minutes: Minutes,  // How long it takes to test one setup, once it's ready.
 }
 
+pub spec fn has_known_testers(team: Team) -> Bool {
+  every machine in team.machines { machine.tester < team.testers.size }
+}
+
 // A mistake in the team's file. It has no line number if the mistake is that something is missing.
 pub data Mistake { line_number: Int?, message: Text }

@@ -2,15 +2,19 @@
 import unicode
 import ./setups { change_minutes, minutes_between }
 import ./share { Job }
-import ./team { Team }
+import ./team { Team, has_known_testers }
 
 // Jobs are known by their positions in the whole plan, so a setup has the same number everywhere.
 data Step { job: Size, previous_job: Size?, change_minutes: Int }
 
-data Worksheet { steps: List<Step>, testing_minutes: Int, reconfiguring_minutes: Int }
+data Worksheet { tester: Size, steps: List<Step>, testing_minutes: Int, reconfiguring_minutes: Int }
 
 spec fn is_for(team: Team, job: Job, tester: Int) -> Bool {
   team.machines.get(job.machine) is some(machine) and machine.tester == tester
+}
+
+spec fn times_listed(sheet: Worksheet, job: Int) -> Int {
+  sheet.steps.count(step => step.job == job)
 }
 
 // The step starts from the setup that was last on the same machine, if there was one.
@@ -27,22 +31,46 @@ spec fn is_true_step(team: Team, jobs: [Job], step: Step) -> Bool {
 }
 
 pub fn for_tester(team: Team, jobs: [Job], tester: Size) -> Text {
-  sheet = worksheet_for(team, jobs, tester)
-  var text = "# Worksheet for {team.testers[tester]}\n\n"
-  if sheet.steps.is_empty() {
-    return text + "There's nothing for you to test in this plan.\n"
+  sheet_text(team, jobs, worksheet_for(team, jobs, tester))
+}
+
+pub fn for_everyone(team: Team, jobs: [Job]) -> List<Text> {
+  proved require has_known_testers(team)
+  proved require every job in jobs { job.machine < team.machines.size }
+
+  all_worksheets(team, jobs).map(sheet => sheet_text(team, jobs, sheet))
+}
+
+fn all_worksheets(team: Team, jobs: [Job]) -> List<Worksheet> {
+  proved require has_known_testers(team)
+  proved require every job in jobs { job.machine < team.machines.size }
+
+  // Each setup is on exactly one worksheet, and just once there.
+  claim every at in 0..jobs.size { result.sum(sheet => times_listed(sheet, at)) == 1 }
+
+  // Each tester has one, and it's the one that they get if they print theirs alone.
+  claim result.size == team.testers.size
+  claim every tester, sheet in result { sheet == worksheet_for(team, jobs, tester) }
+
+  var sheets = List<Worksheet>()
+  for tester in 0..team.testers.size {
+    invariant every at, job in jobs {
+      sheets.sum(sheet => times_listed(sheet, at))
+        == if team.machines[job.machine].tester < tester { 1 } else { 0 }
+    }
+
+    sheets.push(worksheet_for(team, jobs, tester))
   }
 
-  text.add("{sheet.steps.size.with_noun("setup")}: about {time_text(sheet.testing_minutes)}")
-  text.add(" of testing and {time_text(sheet.reconfiguring_minutes)} of reconfiguring.\n")
-  for step in sheet.steps { text.add(step_text(team, jobs, step)) }
-  text
+  sheets
 }
 
 fn worksheet_for(team: Team, jobs: [Job], tester: Size) -> Worksheet {
+  claim result.tester == tester
+
   // It has each of this tester's jobs once, in the plan's order, and nobody else's.
   claim every at, job in jobs {
-    result.steps.count(step => step.job == at) == if is_for(team, job, tester) { 1 } else { 0 }
+    times_listed(result, at) == if is_for(team, job, tester) { 1 } else { 0 }
   }
 
   claim every at in 1..result.steps.size { result.steps[at - 1].job < result.steps[at].job }
@@ -56,6 +84,7 @@ fn worksheet_for(team: Team, jobs: [Job], tester: Size) -> Worksheet {
   }
 
   Worksheet {
+    tester,
     testing_minutes: steps.size * team.test_minutes,
     reconfiguring_minutes: steps.sum(step => step.change_minutes),
     steps,
@@ -71,6 +100,18 @@ fn step_for(team: Team, jobs: [Job], at: Size) -> Step {
 
   minutes = change_minutes(team, jobs[previous].setup, job.setup)
   Step { job: at, previous_job: previous, change_minutes: minutes }
+}
+
+fn sheet_text(team: Team, jobs: [Job], sheet: Worksheet) -> Text {
+  var text = "# Worksheet for {team.testers[sheet.tester]}\n\n"
+  if sheet.steps.is_empty() {
+    return text + "There's nothing for you to test in this plan.\n"
+  }
+
+  text.add("{sheet.steps.size.with_noun("setup")}: about {time_text(sheet.testing_minutes)}")
+  text.add(" of testing and {time_text(sheet.reconfiguring_minutes)} of reconfiguring.\n")
+  for step in sheet.steps { text.add(step_text(team, jobs, step)) }
+  text
 }
 
 fn step_text(team: Team, jobs: [Job], step: Step) -> Text {
