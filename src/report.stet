@@ -3,7 +3,7 @@
 import unicode
 import ./coverage { Entry, Status }
 import ./plan { Plan }
-import ./setups { matches }
+import ./setups { matches, meets_all }
 import ./team { Team, has_known_testers }
 import ./worksheet
 
@@ -31,14 +31,23 @@ fn summary(team: Team, plan: Plan) -> Text {
 
   // This is often the first sign of a wrong rule.
   for at, setting in team.settings {
-    for option, name in setting.options {
-      if not plan.jobs.any(job => job.setup[at] == option) {
-        text.add("No setup has {setting.name} = {name}.\n")
-      }
+    for option in unused_options(team, plan, at) {
+      text.add("No setup has {setting.name} = {setting.options[option]}.\n")
     }
   }
 
   text
+}
+
+fn unused_options(team: Team, plan: Plan, setting: Size) -> List<Int> {
+  require setting < team.settings.size
+  claim every option: Int {
+    is_unused = every job in plan.jobs { job.setup.get(setting) != option }
+    result.has(option) == (0 <= option < team.settings[setting].options.size and is_unused)
+  }
+
+  options = List.filled_by(team.settings[setting].options.size, option => option)
+  options.filter(option => not plan.jobs.any(job => job.setup[setting] == option))
 }
 
 fn setup_list(team: Team, plan: Plan) -> Text {
@@ -57,6 +66,12 @@ fn setup_list(team: Team, plan: Plan) -> Text {
 
 // If a requirement leaves settings open, several setups may meet it, and only the first is marked.
 fn is_required(team: Team, plan: Plan, at: Size) -> Bool {
+  require at < plan.jobs.size
+  claim result == any required in team.required {
+    meets_all(plan.jobs[at].setup, required.pattern)
+      and every earlier in plan.jobs[..at] { not meets_all(earlier.setup, required.pattern) }
+  }
+
   team.required.any(required => {
     plan.jobs.find_where(job => matches(job.setup, required.pattern)) == at
   })
