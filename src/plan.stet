@@ -80,7 +80,7 @@ fn checked_plan(team: Team, jobs: List<Job>) -> Plan? {
 }
 
 fn check_job(team: Team, job: Job) -> Bool {
-  claim if result { can_be_done(team, job) }
+  claim result == can_be_done(team, job)
 
   if job.setup.size != team.settings.size { return false }
   for at, setting in team.settings {
@@ -91,24 +91,54 @@ fn check_job(team: Team, job: Job) -> Bool {
 }
 
 fn check_required(team: Team, setups: [Setup]) -> Bool {
-  claim if result { has_all_required(team, setups) }
+  claim result == has_all_required(team, setups)
 
   team.required.all(required => setups.any(setup => matches(setup, required.pattern)))
 }
 
 fn check_needed(team: Team, setups: [Setup], entries: [Entry]) -> Bool {
   proved require is_true_account(team, setups, entries)
-  claim if result {
-    every at in 0..setups.size { is_needed(team, setups, at) }
-  }
+  claim result == every at in 0..setups.size { is_needed(team, setups, at) }
 
   var needed = Set<Int>()
-  for entry in entries {
+  for done, entry in entries {
+    invariant every at in needed { is_needed(team, setups, at) }
+    invariant every earlier in entries[..done] {
+      every at in 0..setups.size {
+        if is_only_holder(setups, at, earlier.pair) { needed.has(at) }
+      }
+    }
+
+    prove if entry.status is :covered(positions) and positions.size > 1 {
+      positions[0] < positions[1] and positions.has(positions[0]) and positions.has(positions[1])
+    }
+
     if entry.status is :covered(positions) and positions.size == 1 { _ = needed.add(positions[0]) }
   }
 
-  for required in team.required {
+  prove every pair: Pair {
+    if is_pair(team.settings, pair) { entries.map(entry => entry.pair).has(pair) }
+  }
+
+  prove every pair: Pair {
+    if is_pair(team.settings, pair) {
+      any entry in entries { entry.pair == pair }
+    }
+  }
+
+  for done, required in team.required {
     invariant every at in needed { is_needed(team, setups, at) }
+    invariant every pair: Pair {
+      every at in 0..setups.size {
+        if is_pair(team.settings, pair) and is_only_holder(setups, at, pair) { needed.has(at) }
+      }
+    }
+
+    invariant every earlier in team.required[..done] {
+      every at in 0..setups.size {
+        if is_only_match(setups, at, earlier.pattern) { needed.has(at) }
+      }
+    }
 
     if only_match(setups, required.pattern) is some(at) { _ = needed.add(at) }
   }
@@ -122,13 +152,16 @@ fn check_needed(team: Team, setups: [Setup], entries: [Entry]) -> Bool {
 
 fn only_match(setups: [Setup], pattern: [Condition]) -> Size? {
   claim if result is some(at) { is_only_match(setups, at, pattern) }
+  claim every at in 0..setups.size {
+    if is_only_match(setups, at, pattern) { result == at }
+  }
 
   first = try setups.find_where(setup => matches(setup, pattern))
   if setups.find_last_where(setup => matches(setup, pattern)) == first { first } else { none }
 }
 
 fn check_untestable(team: Team, pair: Pair) -> Bool {
-  claim if result { is_untestable(team, pair) }
+  claim result == is_untestable(team, pair)
 
   solver.find_testable(team, pair.pattern(), List.filled(team.settings.size, 0)) is none
 }
