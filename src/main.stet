@@ -23,7 +23,8 @@ const lost_output: u8 = 3
 
 data UnknownTester { message: Text }
 
-fn output_for(input: [u8], tester_name: Str?) -> Text {
+// This can't reach a clock or a fresh random seed, so the same file always gives the same plan.
+fn output_for(input: [u8], tester_name: Str?) -> Text uses nothing {
   text = input.utf8() else fail Mistake { line_number: none, message: "the file isn't UTF-8 text" }
   team = parse.read_team(text)
   name = tester_name else return report.whole_plan(team, plan.make_plan(team))

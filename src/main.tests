@@ -1,4 +1,5 @@
 // These tests run the real main on a simulated machine.
+import unicode
 import server/scenarios { CommandResult, run_command, start_command }
 import ./drawn_file
 import ./model
@@ -73,6 +74,18 @@ test "--tester prints one worksheet" with scenarios {
       stderr: "combos: there's no tester called \"Bo\", only Ann\n",
     }
   })
+}
+
+test "worksheets that are printed one at a time are those of the whole plan" (seed: Int) {
+  drawn_file.File { text, team } = drawn_file.write(model.demanding_team(seed), seed)
+  sheets = team.testers.map(name => output_for(text, unicode.upper(name)))
+  expect output_for(text, none).contains("\n\n{sheets.join("\n")}\n# Coverage\n")
+}
+
+const example: [u8] = embed "../examples/team.txt"
+
+test "the example gives the plan that README.md says" {
+  expect output_for(example, none).contains("\n17 setups for 128 pairs of options:\n")
 }
 
 test "a mistake in the file exits with 1, and prints no plan" with scenarios {
