@@ -19,6 +19,7 @@
 5. Any other setup that adds no coverage is removed.
 6. Each setup is on exactly one worksheet, on a machine of that tester's that can run it.
 7. The same file always gives the same plan, so sheets that are printed separately agree.
+8. A `require` line is refused only if it can't be tested, and the message gives the true reason.
 
 ## Other rules that a user would notice
 - A tester's time is their testing plus their reconfiguring, and the sharing looks for the least sum
@@ -30,6 +31,7 @@
 - One setup may meet several `require` lines. If several meet one line, the first is marked.
 - If the rules forbid every setup, the plan has none, and every pair is impossible.
 - Only one mistake in a file is reported, and those in `setting` lines come before those in rules.
+- If several `require` lines can't be tested, the one with the most conditions is reported.
 - Names can't contain `,`, `|`, `=` or control characters. A setting's name can't contain `:` or
   `(`, a tester's `:` or `/`, or a machine's `:`.
 - Any white space counts as a space, including a no-break space.

@@ -56,19 +56,37 @@ of rules that interlock like a logic puzzle can take minutes or more.
 
 ## How sure it is
 
-**Proved,** for the plan that's made from what was read:
-- Every pair has exactly one entry in the coverage table. A covered pair's entry names just the
-  setups that have it. A pair is called impossible only if no allowed setup has it, and left
-  uncovered only if an allowed setup has it and none in the plan does.
+**Proved,** for every run that finishes:
+- **Reading.** Each `forbid`, `require` and `machine` line that's found becomes part of the team,
+  and none is made up. A condition has just the options that are listed after `=`, or just the
+  others after `!=`. Finding the lines and their numbers, reading `setting` and `testing` lines, and
+  deciding whether two spellings are one name are only tested, as is that a good file is accepted.
+- **Refusing.** Once it's read, a file is refused only for a `require` line that no allowed setup on
+  any machine can meet. The message has that line's number and the true reason.
+- **Coverage.** Every pair has exactly one entry in the coverage table. A covered pair's entry names
+  just the setups that have it, once each. A pair is called impossible only if no allowed setup has
+  it, and left uncovered only if an allowed setup has it and none in the plan does. Each of the
+  three totals counts just the pairs of its kind.
+- **Worksheets.** Each setup is on exactly one, that of the tester whose machine it's on, and a
+  sheet that's printed alone has the same steps. A step starts from the setup that was last on that
+  machine, and takes the sum of the times of the settings that differ. The totals add up the steps.
+- **Marks.** A setup counts as "(required)" just if it's the first to meet some `require` line, and
+  an option is picked for a "No setup has" line just if none does.
 
-**Checked on every run,** by code that's proved to let no such fault through. If a check failed,
-the program would stop and print no plan.
+Those proofs stop at the numbers and lists that are to be printed. Turning them into text, including
+the "change from" notes, is only tested.
+
+**Checked on every run,** by code that's proved to refuse just these faults. If a check failed, the
+program would stop and print no plan.
 - No setup has a forbidden combination, and each is on a machine that can run it.
 - Every required setup is included.
 - Each setup is the only one that has some pair, or the only one that meets some `require` line.
 - No pair is left uncovered if some machine could run it.
 
-**Only tested:** reading the file; printing the plan, with its totals and worksheets; that the
-search always passes those checks; that the list is short and the sharing good; and that a file
-always gives the same plan. Most of these tests compare with trying every possibility on small
-random teams.
+**Checked by the compiler:** making and printing the plan can't use a clock, a fresh random seed or
+anything else outside the file. So one build always gives the same plan for it.
+
+**Only tested,** beside the above: the command line and exit codes; that the search always passes
+those checks, and that nothing crashes; and that the list is short and the sharing good. Small
+random teams are written out as files, with awkward names, spacing and order. Each has to read back
+the same, and every line of its printed plan is compared with what trying every setup gives.
