@@ -14,6 +14,7 @@ spec fn is_listed(setting: Setting, listed: Str, option: Int) -> Bool {
 // The condition is about the setting that's named before the sign. After `=` it has just the
 // options that are listed, and after `!=` just those that aren't.
 spec fn is_meaning_of(settings: [Setting], text: Str, condition: Condition) -> Bool {
+  opaque
   (left, some(listed)) = text.cut('=') else return false
   setting = settings.get(condition.setting) else return false
   is_same_name(setting.name, tidy_name(left.trim_suffix("!"))) and every option: Int {

@@ -194,7 +194,11 @@ fn read_pattern(settings: [Setting], text: Str) -> Pattern {
   claim if succeeds { is_pattern_of(settings, text, result) }
 
   var pattern = List<Condition>()
-  for written in text.split(',') {
+  parts = text.split(',').list()
+  for done, written in parts {
+    invariant pattern.size == done
+    invariant every at in 0..done { is_meaning_of(settings, parts[at], pattern[at]) }
+
     condition = read_condition(settings, written)
     if pattern.any(earlier => earlier.setting == condition.setting) {
       name = settings[condition.setting].name
