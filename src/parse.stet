@@ -32,6 +32,7 @@ pub fn read_team(text: Str) -> Team {
 
   var team = Team { test_minutes: default_test_minutes }
   for done, line in lines {
+    // So far, no line has been lost, and nothing has been made up.
     invariant has_every_line(team, lines[..done])
     invariant has_only_lines(team, lines)
 
@@ -249,7 +250,6 @@ fn read_options(setting: Setting, listed: Str, is_negated: Bool) -> List<Int> {
     is_named[read_option(setting, written)] = true
   }
 
-  prove every option, was_named in is_named { was_named == is_listed(setting, listed, option) }
   var options = List<Int>()
   for option, was_named in is_named {
     invariant every other: Int {

@@ -109,21 +109,12 @@ fn check_needed(team: Team, setups: [Setup], entries: [Entry]) -> Bool {
       }
     }
 
+    // An entry with two positions has two different holders.
     prove if entry.status is :covered(positions) and positions.size > 1 {
       positions[0] < positions[1] and positions.has(positions[0]) and positions.has(positions[1])
     }
 
     if entry.status is :covered(positions) and positions.size == 1 { _ = needed.add(positions[0]) }
-  }
-
-  prove every pair: Pair {
-    if is_pair(team.settings, pair) { entries.map(entry => entry.pair).has(pair) }
-  }
-
-  prove every pair: Pair {
-    if is_pair(team.settings, pair) {
-      any entry in entries { entry.pair == pair }
-    }
   }
 
   for done, required in team.required {
