@@ -71,7 +71,7 @@ of rules that interlock like a logic puzzle can take minutes or more.
   sheet that's printed alone has the same steps. A step starts from the setup that was last on that
   machine, and takes the sum of the times of the settings that differ. The totals add up the steps.
 - **Marks.** A setup counts as "(required)" just if it's the first to meet some `require` line, and
-  an option is picked for a "No setup has" line just if none does.
+  an option is picked for a "No setup has" line just if no setup has it.
 
 Those proofs stop at the numbers and lists that are to be printed. Turning them into text, including
 the "change from" notes, is only tested.
