@@ -63,6 +63,12 @@ test "a no-break space is a space, in a time and around a comment's #" {
   expect team.settings[2] == Setting { name: "Zoom", options: ["1", "2"], change_minutes: 5 }
 }
 
+test "a line that follows a lone CR isn't taken for part of the one above" {
+  hidden = each("# Rules\rforbid System = Linux", "machine Bo / PC\rmachine Cy / PC")
+  expect mistake_on_line_3(hidden)
+    == "3: there's an unusual line break (U+000D) in this line, so retype it or remove it"
+}
+
 test "says what's wrong with a setting" {
   expect mistake_on_line_3("setting Zoom")
     == "3: expected a colon, as in \"setting Browser: Edge, Firefox\""
