@@ -1,3 +1,4 @@
+import random
 import ./drawn_file
 import ./model
 
@@ -46,6 +47,29 @@ test "reads every kind of line, in any order" {
 test "a team that's written out in any way is read back the same" (seed: Int) {
   file = drawn_file.write(model.demanding_team(seed), seed)
   expect read_team(file.text) == file.team
+}
+
+// Besides LF, Unicode says that these end a line, though editors differ on which to show that way.
+const other_breaks: List<Text> = ["\r", "\u{b}", "\u{c}", "\u{85}", "\u{2028}", "\u{2029}"]
+
+fn without_line_numbers(team: Team) -> Team {
+  Team { ..team, required: team.required.map(each => Requirement { ..each, line_number: 0 }) }
+}
+
+test "no kind of line break makes a file mean another team" (seed: Int) {
+  file = drawn_file.write(model.demanding_team(seed), seed)
+  lines = file.text.lines()
+  var rng = random.stream(seed, 5)
+  number = rng.between(1, lines.size - 1)
+  line_break = other_breaks[rng.below(other_breaks.size)]
+  text = lines[..number].join("\n") + line_break + lines[number..].join("\n")
+
+  // Next to a blank line, it makes no difference whether the line ends there.
+  if lines[number - 1].is_blank() or lines[number].is_blank() {
+    expect without_line_numbers(read_team(text)) == without_line_numbers(file.team)
+  } else {
+    expect mistake_in(text).starts_with("{number}: there's an unusual line break")
+  }
 }
 
 test "names match whatever their case and spacing, in a file from Notepad" {
