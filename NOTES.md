@@ -34,5 +34,7 @@
 - If several `require` lines can't be tested, the one with the most conditions is reported.
 - Names can't contain `,`, `|`, `=` or control characters. A setting's name can't contain `:` or
   `(`, a tester's `:` or `/`, or a machine's `:`.
-- Any white space counts as a space, including a no-break space.
+- Lines end with LF or CR LF. Another line break with text on both sides, such as a lone CR or
+  U+2028, is refused, even in a comment, since editors differ on whether it starts a new line.
+- Any other white space counts as a space, including a no-break space.
 - `!=` always means "none of these", so a setting whose name ends in `!` needs a space before `=`.

@@ -73,6 +73,15 @@ fn keyword_named(word: Str) -> Keyword? {
 fn split_lines(text: Str) -> List<Line> {
   var lines = List<Line>()
   for index, whole in text.trim_prefix("\u{feff}").lines() {
+    // Some editors show what follows as a line of its own and some don't, so we don't guess.
+    if unicode.trim(whole).char_list().first_where(c => is_line_break(c)) is some(c) {
+      code = Int(c).hex(4).upper_ascii()
+      fail Mistake {
+        line_number: index + 1,
+        message: "there's an unusual line break (U+{code}) in this line, so retype it or remove it",
+      }
+    }
+
     content = unicode.trim(without_comment(whole))
     if content.is_empty() { continue }
     word = first_word(content)
@@ -86,6 +95,8 @@ fn split_lines(text: Str) -> List<Line> {
 
   lines
 }
+
+fn is_line_break(c: Char) -> Bool { c is '\n'..='\r' | '\u{85}' | '\u{2028}' | '\u{2029}' }
 
 // Inside a line, a comment's # has to stand alone, since Windows has a theme "High Contrast #1".
 fn without_comment(line: Str) -> Str {
