@@ -76,6 +76,12 @@ test "--tester prints one worksheet" with scenarios {
   })
 }
 
+test "--tester takes a name that's copied from the file, whatever its spacing" {
+  name = each("Ann  Lee", "Ann\u{a0}Lee")
+  expect output_for(small_team.replace("Ann", name), name)
+    == small_worksheet.replace("Ann", "Ann Lee")
+}
+
 test "worksheets that are printed one at a time are those of the whole plan" (seed: Int) {
   drawn_file.File { text, team } = drawn_file.write(model.demanding_team(seed), seed)
   sheets = team.testers.map(name => output_for(text, unicode.upper(name)))
