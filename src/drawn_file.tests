@@ -158,8 +158,8 @@ fn minutes_text(minutes: Minutes, edit rng: random.Rng) -> Text {
   spaced("{minutes} min", edit rng)
 }
 
-// The same name in another case, or with its accents typed separately.
-fn respelled(name: Str, edit rng: random.Rng) -> Text {
+// The same name with other spacing, and maybe in another case or with its accents typed separately.
+pub fn respelled(name: Str, edit rng: random.Rng) -> Text {
   spellings = ["{name}", unicode.upper(name), unicode.lower(name), unicode.nfd(name)]
   spaced(pick(spellings, edit rng), edit rng)
 }

@@ -1,5 +1,5 @@
 // These tests run the real main on a simulated machine.
-import unicode
+import random
 import server/scenarios { CommandResult, run_command, start_command }
 import ./drawn_file
 import ./model
@@ -84,7 +84,10 @@ test "--tester takes a name that's copied from the file, whatever its spacing" {
 
 test "worksheets that are printed one at a time are those of the whole plan" (seed: Int) {
   drawn_file.File { text, team } = drawn_file.write(model.demanding_team(seed), seed)
-  sheets = team.testers.map(name => output_for(text, unicode.upper(name)))
+
+  // A tester may give their name in any way that the file could.
+  var rng = random.stream(seed, 5)
+  sheets = team.testers.map(name => output_for(text, drawn_file.respelled(name, edit rng)))
   expect output_for(text, none).contains("\n\n{sheets.join("\n")}\n# Coverage\n")
 }
 
