@@ -28,7 +28,7 @@ fn output_for(input: [u8], tester_name: Str?) -> Text uses nothing {
   text = input.utf8() else fail Mistake { line_number: none, message: "the file isn't UTF-8 text" }
   team = parse.read_team(text)
   name = tester_name else return report.whole_plan(team, plan.make_plan(team))
-  tester = parse.find_name(team.testers, name) else fail UnknownTester {
+  tester = parse.find_tester(team, name) else fail UnknownTester {
     message: "there's no tester called \"{name}\", only {team.testers.join(", ")}",
   }
 

@@ -316,8 +316,13 @@ fn tidy_name(text: Str) -> Text { unicode.words(text).join(" ") }
 
 fn is_same_name(a: Str, b: Str) -> Bool { unicode.name_key(a) == unicode.name_key(b) }
 
-// Case makes no difference.
-pub fn find_name(names: [Text], wanted: Str) -> Size? {
+// The name may be spelled in any way that a `machine` line could spell it.
+pub fn find_tester(team: Team, written: Str) -> Size? {
+  find_name(team.testers, tidy_name(written))
+}
+
+// Case makes no difference, but `wanted` has to be tidy.
+fn find_name(names: [Text], wanted: Str) -> Size? {
   claim if result is some(at) { at < names.size and is_same_name(names[at], wanted) }
   claim if result is none {
     every name in names { not is_same_name(name, wanted) }
