@@ -38,6 +38,12 @@ pub fn for_everyone(team: Team, jobs: [Job]) -> List<Text> {
   proved require has_known_testers(team)
   proved require every job in jobs { job.machine < team.machines.size }
 
+  // Each tester's text is the one that they get if they print theirs alone.
+  claim result.size == team.testers.size
+  claim every tester, text in result {
+    if for_tester(team, jobs, tester) returns alone { text == alone }
+  }
+
   all_worksheets(team, jobs).map(sheet => sheet_text(team, jobs, sheet))
 }
 
@@ -48,7 +54,7 @@ fn all_worksheets(team: Team, jobs: [Job]) -> List<Worksheet> {
   // Each setup is on exactly one worksheet, and just once there.
   claim every at in 0..jobs.size { result.sum(sheet => times_listed(sheet, at)) == 1 }
 
-  // Each tester has one, and it's the one that they get if they print theirs alone.
+  // Each tester has their own.
   claim result.size == team.testers.size
   claim every tester, sheet in result { sheet == worksheet_for(team, jobs, tester) }
 
