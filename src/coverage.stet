@@ -17,7 +17,7 @@ spec fn is_increasing(positions: [Int]) -> Bool {
   every at in 1..positions.size { positions[at - 1] < positions[at] }
 }
 
-spec fn is_covered(setups: [Setup], pair: Pair) -> Bool {
+pub spec fn is_covered(setups: [Setup], pair: Pair) -> Bool {
   any setup in setups { has_pair(setup, pair) }
 }
 

@@ -1,6 +1,6 @@
 // Makes the plan. The searches only propose one, and the checks here decide whether it's printed.
 import ./cover { can_be_tested, is_true_refusal }
-import ./coverage { Entry, is_true_account }
+import ./coverage { Entry, is_covered, is_true_account }
 import ./pairs { Pair, has_pair, is_pair }
 import ./setups { Setup, is_forbidden, is_testable, is_workable, matches, meets_all }
 import ./share { Job }
@@ -44,13 +44,17 @@ spec fn is_untestable(team: Team, pair: Pair) -> Bool {
   every setup: Setup { not (is_testable(team, setup) and has_pair(setup, pair)) }
 }
 
-spec fn is_good(team: Team, jobs: [Job], entries: [Entry]) -> Bool {
+spec fn has_all_testable(team: Team, setups: [Setup]) -> Bool {
+  every pair: Pair {
+    if is_pair(team.settings, pair) { is_covered(setups, pair) or is_untestable(team, pair) }
+  }
+}
+
+spec fn is_good(team: Team, jobs: [Job]) -> Bool {
   (every job in jobs { can_be_done(team, job) })
     and has_all_required(team, setups_in(jobs))
     and (every at in 0..jobs.size { is_needed(team, setups_in(jobs), at) })
-    and every entry in entries {
-      if entry.status is :uncovered { is_untestable(team, entry.pair) }
-    }
+    and has_all_testable(team, setups_in(jobs))
 }
 
 pub fn make_plan(team: Team) -> Plan {
@@ -60,7 +64,7 @@ pub fn make_plan(team: Team) -> Plan {
     is_true_account(team, setups_in(result.jobs), result.entries)
   }
 
-  claim if succeeds { is_good(team, result.jobs, result.entries) }
+  claim if succeeds { is_good(team, result.jobs) }
 
   jobs = share.share_out(team, cover.choose_setups(team))
   checked_plan(team, jobs) else panic("the search proposed a plan that breaks a rule")
@@ -68,7 +72,8 @@ pub fn make_plan(team: Team) -> Plan {
 
 fn checked_plan(team: Team, jobs: List<Job>) -> Plan? {
   claim if result is some(plan) { is_true_account(team, setups_in(plan.jobs), plan.entries) }
-  claim if result is some(plan) { is_good(team, plan.jobs, plan.entries) }
+  claim if result is some(plan) { plan.jobs == jobs }
+  claim (result is not none) == is_good(team, jobs)
 
   if not jobs.all(job => check_job(team, job)) { return none }
   setups = jobs.map(job => job.setup)
