@@ -44,6 +44,13 @@ spec fn is_machine_of(settings: [Setting], testers: [Text], text: Str, machine: 
     }
 }
 
+// Otherwise one person's setups could be split over two worksheets, and `--tester` would print one.
+spec fn are_distinct(testers: [Text]) -> Bool {
+  every at, name in testers {
+    every earlier in testers[..at] { not is_same_name(earlier, name) }
+  }
+}
+
 spec fn gives_rule(team: Team, line: Line, rule: [Condition]) -> Bool {
   line.keyword == :forbidden and is_pattern_of(team.settings, line.rest, rule)
 }

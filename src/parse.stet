@@ -17,7 +17,7 @@ data Line { number: Int, keyword: Keyword, rest: Str }
 data Problem { message: Text }
 
 pub fn read_team(text: Str) -> Team {
-  claim if succeeds { has_known_testers(result) }
+  claim if succeeds { has_known_testers(result) and are_distinct(result.testers) }
   claim if succeeds {
     split_lines(text) returns lines
       and has_every_line(result, lines)
@@ -119,6 +119,7 @@ fn add_line(edit team: Team, line: Line) {
   }
 
   claim if succeeds { adds_only(old team, team, line) }
+  claim if are_distinct(old team.testers) { are_distinct(team.testers) }
 
   match line.keyword {
     :setting => add_setting(edit team, line.rest)
@@ -173,6 +174,7 @@ fn add_machine(edit team: Team, text: Str) {
   }
 
   claim (old team.testers).is_prefix_of(team.testers)
+  claim if are_distinct(old team.testers) { are_distinct(team.testers) }
   claim if fails { team.machines == old team.machines }
 
   (heading, conditions) = text.cut(':')
