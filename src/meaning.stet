@@ -30,6 +30,15 @@ spec fn is_pattern_of(settings: [Setting], text: Str, pattern: [Condition]) -> B
     and every at, written in text.split(',') { is_meaning_of(settings, written, pattern[at]) }
 }
 
+// The setting has the name and just the options that "Browser (5 min): Edge, Firefox" gives.
+spec fn is_setting_of(text: Str, setting: Setting) -> Bool {
+  opaque
+  (heading, some(listed)) = text.cut(':') else return false
+  setting.name == tidy_name(heading.cut('(').0)
+    and setting.options.size == listed.parts(',').size
+    and every at, written in listed.split(',') { setting.options[at] == tidy_name(written) }
+}
+
 // The machine has the tester, the name and the conditions that "Ann / Laptop: …" gives.
 spec fn is_machine_of(settings: [Setting], testers: [Text], text: Str, machine: Machine) -> Bool {
   (heading, conditions) = text.cut(':')
@@ -51,6 +60,10 @@ spec fn are_distinct(testers: [Text]) -> Bool {
   }
 }
 
+spec fn gives_setting(line: Line, setting: Setting) -> Bool {
+  line.keyword == :setting and is_setting_of(line.rest, setting)
+}
+
 spec fn gives_rule(team: Team, line: Line, rule: [Condition]) -> Bool {
   line.keyword == :forbidden and is_pattern_of(team.settings, line.rest, rule)
 }
@@ -68,14 +81,15 @@ spec fn gives_machine(team: Team, line: Line, machine: Machine) -> Bool {
 spec fn has_line(team: Team, line: Line) -> Bool {
   opaque
   match line.keyword {
+    :setting => any setting in team.settings { gives_setting(line, setting) }
     :forbidden => any rule in team.forbidden { gives_rule(team, line, rule) }
     :required => any required in team.required { gives_requirement(team, line, required) }
     :machine => any machine in team.machines { gives_machine(team, line, machine) }
-    :setting | :testing => true
+    :testing => true
   }
 }
 
-// No rule, required setup or machine is lost.
+// No setting, rule, required setup or machine is lost.
 spec fn has_every_line(team: Team, lines: [Line]) -> Bool {
   every line in lines { has_line(team, line) }
 }
@@ -83,9 +97,12 @@ spec fn has_every_line(team: Team, lines: [Line]) -> Bool {
 // None is made up.
 spec fn has_only_lines(team: Team, lines: [Line]) -> Bool {
   opaque
-  (every rule in team.forbidden {
-    any line in lines { gives_rule(team, line, rule) }
+  (every setting in team.settings {
+    any line in lines { gives_setting(line, setting) }
   })
+    and (every rule in team.forbidden {
+      any line in lines { gives_rule(team, line, rule) }
+    })
     and (every required in team.required {
       any line in lines { gives_requirement(team, line, required) }
     })
@@ -98,6 +115,9 @@ spec fn has_only_lines(team: Team, lines: [Line]) -> Bool {
 spec fn adds_only(before: Team, after: Team, line: Line) -> Bool {
   before.settings.is_prefix_of(after.settings)
     and before.testers.is_prefix_of(after.testers)
+    and (every setting in after.settings {
+      before.settings.has(setting) or gives_setting(line, setting)
+    })
     and (every rule in after.forbidden {
       before.forbidden.has(rule) or gives_rule(after, line, rule)
     })

@@ -135,6 +135,14 @@ fn add_line(edit team: Team, line: Line) {
 
 // Reads "Browser (5 min): Edge, Firefox".
 fn add_setting(edit team: Team, text: Str) {
+  claim if succeeds {
+    team.settings.last() is some(added)
+      and team.settings == (old team.settings) + [added]
+      and is_setting_of(text, added)
+  }
+
+  claim if fails { team.settings == old team.settings }
+
   (heading, some(listed)) = text.cut(':')
     else fail Problem { message: "expected a colon, as in \"setting Browser: Edge, Firefox\"" }
 
@@ -153,7 +161,11 @@ fn add_setting(edit team: Team, text: Str) {
   }
 
   var options = List<Text>(), keys = Set<Text>()
-  for written in listed.split(',') {
+  names = listed.split(',').list()
+  for done, written in names {
+    invariant options.size == done
+    invariant every at in 0..done { options[at] == tidy_name(names[at]) }
+
     option = read_name(written, "an option")
     if not keys.add(unicode.name_key(option)) {
       fail Problem { message: "the option \"{option}\" is listed twice" }
