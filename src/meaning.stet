@@ -1,6 +1,24 @@
 // What the lines of a team's file mean. The parser's claims are stated in these terms.
 part of parse
 
+spec fn content_of(whole: Str) -> Str { unicode.trim(without_comment(whole)) }
+
+// The line has the keyword and all the rest of what's written at its number, up to any comment.
+spec fn is_line_of(written: [Str], line: Line) -> Bool {
+  opaque
+  whole = written.get(line.number - 1) else return false
+  content = content_of(whole)
+  word = first_word(content)
+  keyword_named(word) == line.keyword and line.rest == unicode.trim(content[word.size..])
+}
+
+// Only blank lines and comments are left out.
+spec fn are_lines_of(written: [Str], lines: [Line]) -> Bool {
+  (every line in lines { is_line_of(written, line) }) and every index, whole in written {
+    content_of(whole).is_empty() or any line in lines { line.number == index + 1 }
+  }
+}
+
 // The position of the option that's written here.
 spec fn option_named(setting: Setting, written: Str) -> Size? {
   find_name(setting.options, tidy_name(written))

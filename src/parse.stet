@@ -71,8 +71,16 @@ fn keyword_named(word: Str) -> Keyword? {
 
 // Leaves out blank lines and comments.
 fn split_lines(text: Str) -> List<Line> {
+  claim if succeeds { are_lines_of(text.trim_prefix("\u{feff}").lines(), result) }
+
   var lines = List<Line>()
-  for index, whole in text.trim_prefix("\u{feff}").lines() {
+  written = text.trim_prefix("\u{feff}").lines()
+  for index, whole in written {
+    invariant every line in lines { is_line_of(written, line) }
+    invariant every at in 0..index {
+      content_of(written[at]).is_empty() or any line in lines { line.number == at + 1 }
+    }
+
     // Some editors show what follows as a line of its own and some don't, so we don't guess.
     if unicode.trim(whole).char_list().first_where(c => is_line_break(c)) is some(c) {
       code = Int(c).hex(4).upper_ascii()
