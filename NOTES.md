@@ -8,6 +8,15 @@
   workable but no tester's machine can run a setup that has it.
 - **Does an even share matter more than little reconfiguring?** Both are counted in minutes, so a
   tester gets an extra setup when that spares someone a slower reinstall.
+- **Should a `!=` that leaves no option be allowed?** If Windows is the only system, then
+  `forbid Reader = NVDA, System != Windows` is true but forbids nothing. It's refused as a likely
+  slip. The alternative is to ignore the rule.
+- **Should a machine's first setup count as reconfiguring?** It counts as nothing, so a tester may
+  be sent to one more machine for a setup or two. To count it, the file would have to say what's on
+  each machine now.
+- **Should `#later`, with no space, start a comment inside a line?** It doesn't, so that
+  "High Contrast #1" can be a name. But `setting Zoom: 100% #later, 200%` then has two options, and
+  no warning. The alternative is to put such names in quotes.
 
 ## Rules that must always hold
 1. No proposed setup contains a forbidden combination.
@@ -37,4 +46,8 @@
 - Lines end with LF or CR LF. Another line break with text on both sides, such as a lone CR or
   U+2028, is refused, even in a comment, since editors differ on whether it starts a new line.
 - Any other white space counts as a space, including a no-break space.
+- Names are different if they differ by an accent, by an invisible character such as a zero-width
+  space, or by the case of a Turkish dotted or dotless i.
+- A line may name a setting only once, so write `System != macOS | Linux` and not two conditions.
+- A setting may take 0 min to change, but testing takes at least 1 min.
 - `!=` always means "none of these", so a setting whose name ends in `!` needs a space before `=`.

@@ -11,7 +11,7 @@ Build it with `stet build`, which writes tmp/main. Then:
 
 Give `-` to read standard input. It exits with 0 if it printed a plan, even one that leaves pairs
 uncovered, with 1 for a mistake in the file, 2 for a wrong command line or a file that can't be
-read, and 3 if the output couldn't be written.
+read, and 3 if the plan couldn't be written. A closed pipe, as with `| head`, ends it with 141.
 
 ## The team's file
 
@@ -50,17 +50,20 @@ A pair is two options of different settings. Each one is:
   includes JAWS with Safari, though no single line says so; or
 - **left uncovered**, if it's workable but no machine can run it, like VoiceOver with Chrome above.
 
-The list is short and the order is quick, but neither is sure to be the best possible. A real
-team's file takes well under a second, and 30 settings of 10 options take a few seconds. Hundreds
-of rules that interlock like a logic puzzle can take minutes or more.
+The list is short and the order is quick, but neither is sure to be the best possible. A file like the
+example takes well under a second, and 6 to 30 settings of 10 options take a few seconds. With
+thousands of rules that can be half a minute, and hundreds that interlock like a logic puzzle can
+take minutes or more.
 
 ## How sure it is
 
 **Proved,** for every run that finishes:
-- **Reading.** Each `forbid`, `require` and `machine` line that's found becomes part of the team,
-  and none is made up. A condition has just the options that are listed after `=`, or just the
-  others after `!=`. Finding the lines and their numbers, reading `setting` and `testing` lines, and
-  deciding whether two spellings are one name are only tested, as is that a good file is accepted.
+- **Reading.** Only blank lines and comments are skipped. Each `setting`, `forbid`, `require` and
+  `machine` line becomes part of the team, none is made up, and no tester is listed twice. A setting
+  has just its listed options. A condition has just those that are listed after `=`, or just the
+  others after `!=`. Telling where a comment starts and which keyword a line has, reading times,
+  deciding whether two spellings are one name, and refusing unusual line breaks and repeated
+  settings or options are only tested, as is that a good file is accepted.
 - **Refusing.** Once it's read, a file is refused only for a `require` line that no allowed setup on
   any machine can meet. The message has that line's number and the true reason.
 - **Coverage.** Every pair has exactly one entry in the coverage table. A covered pair's entry names
@@ -68,13 +71,13 @@ of rules that interlock like a logic puzzle can take minutes or more.
   it, and left uncovered only if an allowed setup has it and none in the plan does. Each of the
   three totals counts just the pairs of its kind.
 - **Worksheets.** Each setup is on exactly one, that of the tester whose machine it's on, and a
-  sheet that's printed alone has the same steps. A step starts from the setup that was last on that
+  sheet that's printed alone has the same text. A step starts from the setup that was last on that
   machine, and takes the sum of the times of the settings that differ. The totals add up the steps.
 - **Marks.** A setup counts as "(required)" just if it's the first to meet some `require` line, and
   an option is picked for a "No setup has" line just if no setup has it.
 
 Those proofs stop at the numbers and lists that are to be printed. Turning them into text, including
-the "change from" notes, is only tested.
+the "change from" notes, is only tested. So is handing each stage's result to the next.
 
 **Checked on every run,** by code that's proved to refuse just these faults. If a check failed, the
 program would stop and print no plan.
