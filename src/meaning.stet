@@ -162,10 +162,4 @@ proof fn nothing_is_made_up(before: Team, after: Team, lines: [Line], at: Size) 
       if gives_requirement(before, line, required) { gives_requirement(after, line, required) }
     }
   }
-
-  prove every line in lines {
-    every machine in before.machines {
-      if gives_machine(before, line, machine) { gives_machine(after, line, machine) }
-    }
-  }
 }

@@ -32,8 +32,10 @@ pub fn read_team(text: Str) -> Team {
 
   var team = Team { test_minutes: default_test_minutes }
   for done, line in lines {
-    // So far, no line has been lost, and nothing has been made up.
+    // So far, no line has been lost.
     invariant has_every_line(team, lines[..done])
+
+    // And nothing has been made up.
     invariant has_only_lines(team, lines)
 
     spec before = team
@@ -77,6 +79,8 @@ fn split_lines(text: Str) -> List<Line> {
   written = text.trim_prefix("\u{feff}").lines()
   for index, whole in written {
     invariant every line in lines { is_line_of(written, line) }
+
+    // So far, only blank lines and comments have been skipped.
     invariant every at in 0..index {
       content_of(written[at]).is_empty() or any line in lines { line.number == at + 1 }
     }
