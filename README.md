@@ -50,8 +50,8 @@ A pair is two options of different settings. Each one is:
   includes JAWS with Safari, though no single line says so; or
 - **left uncovered**, if it's workable but no machine can run it, like VoiceOver with Chrome above.
 
-The list is short and the order is quick, but neither is sure to be the best possible. A file like the
-example takes well under a second, and 6 to 30 settings of 10 options take a few seconds. With
+The list is short and the order is quick, but neither is sure to be the best possible. A file like
+the example takes well under a second, and 6 to 30 settings of 10 options take a few seconds. With
 thousands of rules that can be half a minute, and hundreds that interlock like a logic puzzle can
 take minutes or more.
 
