@@ -1,45 +1,53 @@
 # Notes
 
 ## Open questions about the spec
-- **What if a required setup is forbidden, or no machine can run it?** Including it would break
-  another rule, and leaving it out would break this one. The file is refused, and the message names
-  the line.
-- **When is a pair "left uncovered"?** The spec gives no budget of setups, so only when the pair is
-  workable but no tester's machine can run a setup that has it.
-- **Does an even share matter more than little reconfiguring?** Both are counted in minutes, so a
-  tester gets an extra setup when that spares someone a slower reinstall.
-- **Should a `!=` that leaves no option be allowed?** If Windows is the only system, then
-  `forbid Reader = NVDA, System != Windows` is true but forbids nothing. It's refused as a likely
-  slip. The alternative is to ignore the rule.
-- **Should a machine's first setup count as reconfiguring?** It counts as nothing, so a tester may
-  be sent to one more machine for a setup or two. To count it, the file would have to say what's on
-  each machine now.
-- **Should `#later`, with no space, start a comment inside a line?** It doesn't, so that
-  "High Contrast #1" can be a name. But `setting Zoom: 100% #later, 200%` then has two options, and
-  no warning. The alternative is to put such names in quotes.
+- **Should `--save` say which setups it drops?** It prints only the saved lines, as the ticket says,
+  so the "Dropped" lines are seen only in the whole plan, and only until the file is saved again.
+  The alternative is to print them on standard error too.
+- **How should a saved line end, if its last option ends in a lone `#`?** Written as in `require`,
+  `Key = Shift #` would read back as `Shift` and a comment. So `--save` puts a comma after it, and a
+  saved line may end with a comma only there. The alternative is to refuse such names.
 
 ## Rules that must always hold
-1. No proposed setup contains a forbidden combination.
+1. No setup in the plan contains a forbidden combination, even one that's done.
 2. Every pair is counted exactly once, as covered, impossible or left uncovered, and the table names
    just the setups that really have it.
 3. A pair is only called impossible if no allowed setup has it, and is only left uncovered if no
-   tester's machine can run it.
+   done setup has it and no tester's machine can run it.
 4. Required setups are always included.
-5. Any other setup that adds no coverage is removed.
-6. Each setup is on exactly one worksheet, on a machine of that tester's that can run it.
+5. Any other setup that adds no coverage is removed, unless it's done. Spare new setups go first,
+   and then spare planned ones, from the highest number down.
+6. Each setup that isn't done is on exactly one worksheet, on a machine of that tester's that can
+   run it. A done setup is on none.
 7. The same file always gives the same plan, so sheets that are printed separately agree.
-8. A `require` line is refused only if it can't be tested, and the message gives the true reason.
+8. A `require` line is refused only if no done setup in the plan meets it and it can't be tested.
+   The message names the line and gives the true reason.
+9. Every saved setup is either in the plan unchanged, or reported as dropped with its true reason.
+   A dropped setup counts for nothing, but new ones are numbered above it.
+10. Saving a plan into its file gives the same plan again, apart from "Dropped" lines. Marking any
+    of its setups done then adds, drops, moves and renumbers none.
 
 ## Other rules that a user would notice
 - A tester's time is their testing plus their reconfiguring, and the sharing looks for the least sum
-  of those times' squares. With more testers than work, someone's worksheet may be empty.
-- Reconfiguring takes the sum of the times of the settings that change. Nothing is counted for a
-  machine's first setup, since we don't know what's on it, or for moving to another machine.
+  of those times' squares. So a tester gets an extra setup when that spares someone a slower
+  reinstall. With more testers than work, someone's worksheet may be empty.
+- A tester's time includes their planned setups, but not those that are done. Only new setups are
+  shared out, and they come after a machine's planned ones.
+- Reconfiguring takes the sum of the times of the settings that change. A machine starts from its
+  highest-numbered done setup, even if it can't run that now. If it has none, nothing is counted for
+  its first setup, since we don't know what's on it. Nor is anything for moving to another machine.
 - Each machine belongs to one tester. Two testers' machines with the same name are different ones.
-- Setups are numbered in worksheet order, so editing the file may renumber them.
-- One setup may meet several `require` lines. If several meet one line, the first is marked.
+- New setups are numbered in worksheet order, from one above the file's highest number. Editing the
+  file may renumber those that haven't been saved.
+- A setup's number is written in digits, and may be of any size. `007` is the same number as `7`.
+- A saved line's tester and machine are looked up separately. So `ann / old dell` is printed as
+  `Ann / old dell` if Ann is listed and that machine isn't. A tester who isn't listed has no sheet.
+- `--save` leaves out the space between a name's lone `#` and a `/` or `=`, or it would be a
+  comment.
+- One setup may meet several `require` lines. If several meet one line, the lowest number is marked.
 - If the rules forbid every setup, the plan has none, and every pair is impossible.
-- Only one mistake in a file is reported, and those in `setting` lines come before those in rules.
+- Only one mistake in a file is reported. Those in `setting` lines come before those in rules, and
+  those in `done` and `planned` lines after.
 - If several `require` lines can't be tested, the one with the most conditions is reported.
 - Names can't contain `,`, `|`, `=` or control characters. A setting's name can't contain `:` or
   `(`, a tester's `:` or `/`, or a machine's `:`.
@@ -49,5 +57,7 @@
 - Names are different if they differ by an accent, by an invisible character such as a zero-width
   space, or by the case of a Turkish dotted or dotless i.
 - A line may name a setting only once, so write `System != macOS | Linux` and not two conditions.
+- A `!=` that leaves a setting with no option is refused, as a likely slip.
+- Inside a line, `#later` with no space starts no comment, so that "High Contrast #1" can be a name.
 - A setting may take 0 min to change, but testing takes at least 1 min.
 - `!=` always means "none of these", so a setting whose name ends in `!` needs a space before `=`.
