@@ -13,9 +13,16 @@ import ./worksheet
 data Options {
   file: cli.FileOrDash,
   tester: Text?,  // print only this tester's worksheet
-}
+  save: Bool,     // print only the lines that make FILE remember this plan
+} where not save or tester is none, "--save can't be used with --tester"
 
 Options is cli.Cli { file as "FILE", tester as "--tester NAME" }
+
+type Wanted = whole_plan | worksheet(tester: Str) | saved_lines
+
+fn Options.wanted(self) -> Wanted {
+  if @tester is some(name) { :worksheet(name) } else if @save { :saved_lines } else { :whole_plan }
+}
 
 const mistake_in_file: u8 = 1
 const wrong_arguments: u8 = 2  // This includes a file that can't be read.
@@ -24,15 +31,20 @@ const lost_output: u8 = 3
 data UnknownTester { message: Text }
 
 // This can't reach a clock or a fresh random seed, so the same file always gives the same plan.
-fn output_for(input: [u8], tester_name: Str?) -> Text uses nothing {
+fn output_for(input: [u8], wanted: Wanted) -> Text uses nothing {
   text = input.utf8() else fail Mistake { line_number: none, message: "the file isn't UTF-8 text" }
   team = parse.read_team(text)
-  name = tester_name else return report.whole_plan(team, plan.make_plan(team))
-  tester = parse.find_tester(team, name) else fail UnknownTester {
-    message: "there's no tester called \"{name}\", only {team.testers.join(", ")}",
-  }
+  match wanted {
+    :whole_plan => report.whole_plan(team, plan.make_plan(team))
+    :saved_lines => report.saved_lines(team, plan.make_plan(team).jobs)
+    :worksheet(name) => {
+      tester = parse.find_tester(team, name) else fail UnknownTester {
+        message: "there's no tester called \"{name}\", only {team.testers.join(", ")}",
+      }
 
-  worksheet.for_tester(team, plan.make_plan(team).jobs, tester)
+      worksheet.for_tester(team, plan.make_plan(team).jobs, tester)
+    }
+  }
 }
 
 // Prints the message on standard error, with any control characters escaped, and returns the code.
@@ -46,7 +58,7 @@ fn main() -> u8 {
     return report_error(wrong_arguments, "{e}")
   }
 
-  output = output_for(input, options.tester) catch e {
+  output = output_for(input, options.wanted()) catch e {
     return match e {
       Mistake(mistake) => {
         place = if mistake.line_number is some(number) { "line {number}: " } else { "" }

@@ -78,7 +78,7 @@ test "--tester prints one worksheet" with scenarios {
 
 test "--tester takes a name that's copied from the file, whatever its spacing" {
   name = each("Ann  Lee", "Ann\u{a0}Lee")
-  expect output_for(small_team.replace("Ann", name), name)
+  expect output_for(small_team.replace("Ann", name), :worksheet(name))
     == small_worksheet.replace("Ann", "Ann Lee")
 }
 
@@ -87,14 +87,15 @@ test "worksheets that are printed one at a time are those of the whole plan" (se
 
   // A tester may give their name in any way that the file could.
   var rng = random.stream(seed, 5)
-  sheets = team.testers.map(name => output_for(text, drawn_file.respelled(name, edit rng)))
-  expect output_for(text, none).contains("\n\n{sheets.join("\n")}\n# Coverage\n")
+  sheets =
+    team.testers.map(name => output_for(text, :worksheet(drawn_file.respelled(name, edit rng))))
+  expect output_for(text, :whole_plan).contains("\n\n{sheets.join("\n")}\n# Coverage\n")
 }
 
 const example: [u8] = embed "../examples/team.txt"
 
 test "the example gives the plan that README.md says" {
-  expect output_for(example, none).contains("\n17 setups for 128 pairs of options:\n")
+  expect output_for(example, :whole_plan).contains("\n17 setups for 128 pairs of options:\n")
 }
 
 test "a mistake in the file exits with 1, and prints no plan" with scenarios {
@@ -129,7 +130,7 @@ test "a file is refused just when a required setup can't be tested, and says why
     true_refusals.push(Mistake { line_number: required.line_number, message })
   }
 
-  _ = output_for(text, none) catch Mistake(mistake) {
+  _ = output_for(text, :whole_plan) catch Mistake(mistake) {
     expect true_refusals.has(mistake)
     return
   }
@@ -158,6 +159,32 @@ test "a damaged file gives a plan or a message, and never a crash" (position: u1
   var input = copy "testing 5 min # a comment\n{small_team} | macOS, Reader != NVDA".bytes
   index = Int(position) % input.size
   if new_byte is some(byte) { input[index] = byte } else { input.truncate(index) }
-  output = output_for(input, none) catch Mistake(_) { return }
+  output = output_for(input, :whole_plan) catch Mistake(_) { return }
   expect output.starts_with("# Summary")
+}
+
+test "--save prints a line for each setup, and can't go with --tester" with scenarios {
+  with_tool(() => {
+    input = """
+      setting System (60 min): Windows, macOS
+      setting Browser (5 min): Chrome, Safari
+      forbid System = Windows, Browser = Safari
+      machine Ann / PC: System = Windows
+      machine Bo / Mac: System = macOS, Browser = Chrome
+      machine Cy / Mini: Browser = Safari
+      """
+
+    stdout = """
+      planned 1 Ann / PC: System = Windows, Browser = Chrome
+      planned 2 Bo / Mac: System = macOS, Browser = Chrome
+      planned 3 Cy / Mini: System = macOS, Browser = Safari
+
+      """
+
+    expect run_command("- --save", input: input) == CommandResult { stdout }
+
+    both = run_command("team.txt --save --tester Ann")
+    expect both.exit_code == 2 and both.stdout == ""
+    expect both.stderr.contains("--save can't be used with --tester")
+  })
 }

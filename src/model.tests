@@ -1,5 +1,7 @@
 // Random teams for tests, and slow, obvious answers about them that use none of the program's code.
+import big
 import random
+import ./jobs { Job }
 import ./team { Condition, Machine, Pattern, Requirement, Setting, Team }
 
 // It has 2 to 5 settings of 1 to 4 options, and requires no setups.
@@ -68,6 +70,10 @@ pub fn random_pattern(edit rng: random.Rng, team: Team, size: Int) -> Pattern {
   }
 
   pattern
+}
+
+pub fn planned(number: Int, machine: Size, setup: [Int]) -> Job {
+  Job { number: big.Integer.from_int(number), machine, setup }
 }
 
 pub fn fits(setup: [Int], pattern: [Condition]) -> Bool {

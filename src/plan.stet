@@ -1,9 +1,10 @@
 // Makes the plan. The searches only propose one, and the checks here decide whether it's printed.
 import ./cover { can_be_tested, is_true_refusal }
 import ./coverage { Entry, is_covered, is_true_account }
+import ./jobs { Job }
 import ./pairs { Pair, has_pair, is_pair }
 import ./setups { Setup, is_forbidden, is_testable, is_workable, matches, meets_all }
-import ./share { Job }
+import ./share
 import ./solver
 import ./team { Condition, Team }
 

@@ -19,7 +19,8 @@ fn passes(rules: Str, jobs: [[Int; 4]]) -> Bool {
     {rules}
     """)
 
-  checked_plan(team, jobs.map(job => Job { machine: job[0], setup: job[1..] })) is not none
+  numbered = List.filled_by(jobs.size, at => model.planned(at + 1, jobs[at][0], jobs[at][1..]))
+  checked_plan(team, numbered) is not none
 }
 
 test "the checks refuse a plan that breaks any one rule" {

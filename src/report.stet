@@ -1,7 +1,8 @@
 // Prints a plan as plain text. There are no drawn boxes, and each row of a table makes sense by
 // itself, so that it reads well with a screen reader.
 import unicode
-import ./coverage { Entry, Status }
+import ./coverage { Status }
+import ./jobs { Job }
 import ./plan { Plan }
 import ./setups { matches, meets_all }
 import ./team { Team, has_known_testers }
@@ -13,8 +14,22 @@ pub fn whole_plan(team: Team, plan: Plan) -> Text {
 
   var sections: List<Text> = [summary(team, plan), setup_list(team, plan)]
   sections.append(worksheet.for_everyone(team, plan.jobs))
-  sections.push(coverage_table(team, plan.entries))
+  sections.push(coverage_table(team, plan))
   sections.join("\n")
+}
+
+// The lines that make a file remember this plan.
+pub fn saved_lines(team: Team, jobs: [Job]) -> Text {
+  jobs.map(job => "{saved_line(team, job)}\n").join("")
+}
+
+fn saved_line(team: Team, job: Job) -> Text {
+  machine = team.machines[job.machine]
+  options = List.filled_by(team.settings.size, at => {
+    "{team.settings[at].name} = {team.settings[at].options[job.setup[at]]}"
+  })
+
+  "planned {job.number} {team.testers[machine.tester]} / {machine.name}: {options.join(", ")}"
 }
 
 fn summary(team: Team, plan: Plan) -> Text {
@@ -55,7 +70,7 @@ fn setup_list(team: Team, plan: Plan) -> Text {
   var rows: List<List<Text>> = [["Setup", "Tester", "Machine"] + names]
   for at, job in plan.jobs {
     machine = team.machines[job.machine]
-    var row: List<Text> = ["{at + 1}", team.testers[machine.tester], machine.name]
+    var row: List<Text> = ["{job.number}", team.testers[machine.tester], machine.name]
     for index, setting in team.settings { row.push(setting.options[job.setup[index]]) }
     if is_required(team, plan, at) { row.push("(required)") }
     rows.push(row)
@@ -78,9 +93,10 @@ fn is_required(team: Team, plan: Plan, at: Size) -> Bool {
 }
 
 // There's one table for each two settings.
-fn coverage_table(team: Team, entries: [Entry]) -> Text {
+fn coverage_table(team: Team, plan: Plan) -> Text {
   var text = "# Coverage\n"
-  for group in entries.chunks_by(entry => (entry.pair.first.setting, entry.pair.second.setting)) {
+  groups = plan.entries.chunks_by(entry => (entry.pair.first.setting, entry.pair.second.setting))
+  for group in groups {
     first = team.settings[group[0].pair.first.setting]
     second = team.settings[group[0].pair.second.setting]
     var rows: List<List<Text>> = [[first.name, second.name, "Where"]]
@@ -88,7 +104,7 @@ fn coverage_table(team: Team, entries: [Entry]) -> Text {
       rows.push([
         first.options[entry.pair.first.option],
         second.options[entry.pair.second.option],
-        status_text(entry.status),
+        status_text(plan.jobs, entry.status),
       ])
     }
 
@@ -98,11 +114,11 @@ fn coverage_table(team: Team, entries: [Entry]) -> Text {
   text
 }
 
-fn status_text(status: Status) -> Text {
+fn status_text(jobs: [Job], status: Status) -> Text {
   match status {
     :covered(positions) => {
       noun = if positions.size == 1 { "setup" } else { "setups" }
-      "{noun} {positions.map(at => "{at + 1}").join(", ")}"
+      "{noun} {positions.map(at => "{jobs[at].number}").join(", ")}"
     }
     :impossible => "impossible"
     :uncovered => "left uncovered"

@@ -3,7 +3,6 @@
 import ./drawn_file
 import ./model
 import ./parse
-import ./share { Job }
 
 test "all of a drawn file's printed plan agrees with the model" (seed: Int) {
   drawn_file.File { text, team } = drawn_file.write(model.demanding_team(seed), seed)
@@ -40,7 +39,7 @@ fn listed_jobs(team: Team, printed: [Row]) -> List<Job> {
       team.settings[at].options.find(row[3 + at]) else panic("no option {row[3 + at]}")
     })
 
-    jobs.push(Job { machine: machine else panic("no machine {row[2]}"), setup })
+    jobs.push(model.planned(jobs.size + 1, machine else panic("no machine {row[2]}"), setup))
   }
 
   jobs

@@ -3,11 +3,11 @@
 // A tester's load is their time spent testing and reconfiguring. We look for the least sum of the
 // loads' squares, which rewards both less reconfiguring and a more even share. The search is
 // simulated annealing: it makes random changes, and accepts fewer bad ones as it goes on.
+import big
 import random
+import ./jobs { Job }
 import ./setups { Setup, change_minutes, matches }
 import ./team { Team }
-
-pub data Job { machine: Size, setup: Setup }
 
 const steps_per_setup = 1_000
 const max_steps_per_round = 1_000_000
@@ -27,8 +27,8 @@ type Schedule {
 // A part of a machine's route. It may be empty.
 data Stretch { machine: Size, start: Int, end: Int }
 
-// Each setup has to run on some machine. The jobs are listed by tester, then by machine, and then
-// in the order to do them.
+// Each setup has to run on some machine. The jobs are numbered and listed by tester, then by
+// machine, and then in the order to do them.
 pub fn share_out(team: Team, setups: [Setup]) -> List<Job> {
   if setups.is_empty() { return [] }
   problem = Problem { team, setups }
@@ -43,12 +43,19 @@ pub fn share_out(team: Team, setups: [Setup]) -> List<Job> {
     if attempt.score() < best.score() { best = attempt }
   }
 
+  best.jobs(problem)
+}
+
+fn Schedule.jobs(self, problem: Problem) -> List<Job> {
   var jobs = List<Job>()
-  for machine, route in best.routes {
-    for position in route { jobs.push(Job { machine, setup: setups[position] }) }
+  for machine in positions(@routes.size).sorted_by(at => problem.team.machines[at].tester) {
+    for position in @routes[machine] {
+      number = big.Integer.from_int(jobs.size + 1)
+      jobs.push(Job { number, machine, setup: problem.setups[position] })
+    }
   }
 
-  jobs.sorted_by(job => team.machines[job.machine].tester)
+  jobs
 }
 
 // Sorts the setups by their slowest settings, and gives each to whoever would finish it first.

@@ -26,7 +26,7 @@ fn best_score(team: Team, jobs: [Job], left: [Setup]) -> Int {
     if not model.fits(setup, each_machine.runs) { continue }
     for at in 0..=jobs.size {
       if at < jobs.size and jobs[at].machine != machine { continue }
-      more = jobs[..at] + [Job { machine, setup }] + jobs[at..]
+      more = jobs[..at] + [model.planned(1, machine, setup)] + jobs[at..]
       best = min(best, best_score(team, more, left[1..]))
     }
   }
@@ -53,13 +53,9 @@ test "the running loads are the real ones, after changes of every kind" (seed: I
   setups = some_setups(team, seed, 12)
   if setups.is_empty() { return }
   problem = Problem { team, setups }
-  var rng = random.new(seed), jobs = List<Job>()
+  var rng = random.new(seed)
   schedule = anneal(problem, first_schedule(problem), 100.0, edit rng)
-  for machine, route in schedule.routes {
-    for position in route { jobs.push(Job { machine, setup: setups[position] }) }
-  }
-
-  expect schedule.loads == loads_of(team, jobs)
+  expect schedule.loads == loads_of(team, schedule.jobs(problem))
 }
 
 test "finds the best schedule for 100 small teams" {

@@ -1,10 +1,10 @@
 // A tester's worksheet: their setups in order, each with what has to change to reach it.
 import unicode
+import ./jobs { Job }
 import ./setups { change_minutes, minutes_between }
-import ./share { Job }
 import ./team { Team, has_known_testers }
 
-// Jobs are known by their positions in the whole plan, so a setup has the same number everywhere.
+// Jobs are known by their positions in the whole plan.
 data Step { job: Size, previous_job: Size?, change_minutes: Int }
 
 data Worksheet { tester: Size, steps: List<Step>, testing_minutes: Int, reconfiguring_minutes: Int }
@@ -123,7 +123,7 @@ fn sheet_text(team: Team, jobs: [Job], sheet: Worksheet) -> Text {
 fn step_text(team: Team, jobs: [Job], step: Step) -> Text {
   job = jobs[step.job]
   previous = step.previous_job.map(at => jobs[at].setup[..])
-  var text = "\n[ ] Setup {step.job + 1} on {team.machines[job.machine].name}"
+  var text = "\n[ ] Setup {job.number} on {team.machines[job.machine].name}"
   if previous is not none {
     text.add(", after {time_text(step.change_minutes)} of changes")
   }

@@ -1,3 +1,4 @@
+import ./model
 import ./parse
 
 test "times are in hours and minutes" {
@@ -16,10 +17,10 @@ test "changes are counted on each machine by itself, and only for this tester" {
     """)
 
   jobs = [
-    Job { machine: 0, setup: [1, 0] },
-    Job { machine: 1, setup: [0, 0] },
-    Job { machine: 1, setup: [1, 1] },
-    Job { machine: 2, setup: [0, 1] },
+    model.planned(1, 0, [1, 0]),
+    model.planned(2, 1, [0, 0]),
+    model.planned(3, 1, [1, 1]),
+    model.planned(4, 2, [0, 1]),
   ]
 
   expect for_tester(team, jobs, 2)
