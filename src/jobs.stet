@@ -1,8 +1,26 @@
-// A job is a setup that has a number and a machine.
+// A job is a setup that has a number and a machine. A plan lists its jobs by number.
 import big
 import ./setups { Setup }
+import ./team { Team }
 
 // The file may give a number of any size, and there's always one above it for a new setup.
 pub type Number = big.Integer
 
-pub data Job { number: Number, machine: Size, setup: Setup }
+// One of the team's machines, or the names of one that the file no longer lists.
+pub type Place = listed(Size) | gone(tester: Text, machine: Text)
+
+pub data Job { number: Number, is_done: Bool = false, place: Place, setup: Setup }
+
+// The tester's name, and then the machine's.
+pub fn Job.names(self, team: Team) -> (Text, Text) {
+  match @place {
+    :listed(at) => (team.testers[team.machines[at].tester], team.machines[at].name)
+    :gone(tester, machine) => (tester, machine)
+  }
+}
+
+pub spec fn has_machines(team: Team, jobs: [Job]) -> Bool {
+  every job in jobs {
+    job.is_done or (job.place is :listed(machine) and machine < team.machines.size)
+  }
+}

@@ -73,7 +73,16 @@ pub fn random_pattern(edit rng: random.Rng, team: Team, size: Int) -> Pattern {
 }
 
 pub fn planned(number: Int, machine: Size, setup: [Int]) -> Job {
-  Job { number: big.Integer.from_int(number), machine, setup }
+  Job { number: big.Integer.from_int(number), place: :listed(machine), setup }
+}
+
+pub fn done(number: Int, machine: Size, setup: [Int]) -> Job {
+  Job { ..planned(number, machine, setup), is_done: true }
+}
+
+pub fn machine_of(job: Job) -> Size {
+  :listed(machine) = job.place else panic("setup {job.number} is on no listed machine")
+  machine
 }
 
 pub fn fits(setup: [Int], pattern: [Condition]) -> Bool {

@@ -15,8 +15,9 @@ spec fn setups_in(jobs: [Job]) -> [Setup] { jobs.map(job => job.setup) }
 
 spec fn can_be_done(team: Team, job: Job) -> Bool {
   is_workable(team, job.setup)
-    and job.machine < team.machines.size
-    and meets_all(job.setup, team.machines[job.machine].runs)
+    and job.place is :listed(machine)
+    and machine < team.machines.size
+    and meets_all(job.setup, team.machines[machine].runs)
 }
 
 spec fn has_all_required(team: Team, setups: [Setup]) -> Bool {
@@ -93,7 +94,8 @@ fn check_job(team: Team, job: Job) -> Bool {
     if not 0 <= job.setup[at] < setting.options.size { return false }
   }
 
-  not is_forbidden(team, job.setup) and matches(job.setup, team.machines[job.machine].runs)
+  :listed(machine) = job.place else return false
+  not is_forbidden(team, job.setup) and matches(job.setup, team.machines[machine].runs)
 }
 
 fn check_required(team: Team, setups: [Setup]) -> Bool {

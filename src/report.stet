@@ -1,8 +1,8 @@
 // Prints a plan as plain text. There are no drawn boxes, and each row of a table makes sense by
 // itself, so that it reads well with a screen reader.
 import unicode
-import ./coverage { Status }
-import ./jobs { Job }
+import ./coverage { Entry, Status }
+import ./jobs { Job, has_machines }
 import ./plan { Plan }
 import ./setups { matches, meets_all }
 import ./team { Team, has_known_testers }
@@ -10,7 +10,7 @@ import ./worksheet
 
 pub fn whole_plan(team: Team, plan: Plan) -> Text {
   proved require has_known_testers(team)
-  proved require every job in plan.jobs { job.machine < team.machines.size }
+  proved require has_machines(team, plan.jobs)
 
   var sections: List<Text> = [summary(team, plan), setup_list(team, plan)]
   sections.append(worksheet.for_everyone(team, plan.jobs))
@@ -24,12 +24,13 @@ pub fn saved_lines(team: Team, jobs: [Job]) -> Text {
 }
 
 fn saved_line(team: Team, job: Job) -> Text {
-  machine = team.machines[job.machine]
+  keyword = if job.is_done { "done" } else { "planned" }
+  (tester, machine) = job.names(team)
   options = List.filled_by(team.settings.size, at => {
     "{team.settings[at].name} = {team.settings[at].options[job.setup[at]]}"
   })
 
-  "planned {job.number} {team.testers[machine.tester]} / {machine.name}: {options.join(", ")}"
+  "{keyword} {job.number} {tester} / {machine}: {options.join(", ")}"
 }
 
 fn summary(team: Team, plan: Plan) -> Text {
@@ -44,6 +45,13 @@ fn summary(team: Team, plan: Plan) -> Text {
 
     """
 
+  done = plan.jobs.count(job => job.is_done)
+  if done > 0 {
+    tested = plan.entries.count(entry => is_tested(plan.jobs, entry))
+    text.add("Setups done: {done.with_commas()} of {plan.jobs.size.with_commas()}.")
+    text.add(" Pairs tested: {tested.with_commas()} of {totals.covered.with_commas()}.\n")
+  }
+
   // This is often the first sign of a wrong rule.
   for at, setting in team.settings {
     for option in unused_options(team, plan, at) {
@@ -52,6 +60,10 @@ fn summary(team: Team, plan: Plan) -> Text {
   }
 
   text
+}
+
+fn is_tested(jobs: [Job], entry: Entry) -> Bool {
+  entry.status is :covered(positions) and positions.any(at => jobs[at].is_done)
 }
 
 fn unused_options(team: Team, plan: Plan, setting: Size) -> List<Int> {
@@ -69,10 +81,13 @@ fn setup_list(team: Team, plan: Plan) -> Text {
   names = team.settings.map(setting => setting.name)
   var rows: List<List<Text>> = [["Setup", "Tester", "Machine"] + names]
   for at, job in plan.jobs {
-    machine = team.machines[job.machine]
-    var row: List<Text> = ["{job.number}", team.testers[machine.tester], machine.name]
+    (tester, machine) = job.names(team)
+    var row: List<Text> = ["{job.number}", tester, machine]
     for index, setting in team.settings { row.push(setting.options[job.setup[index]]) }
-    if is_required(team, plan, at) { row.push("(required)") }
+    var marks = List<Text>()
+    if job.is_done { marks.push("done") }
+    if is_required(team, plan, at) { marks.push("required") }
+    if not marks.is_empty() { row.push("({marks.join(", ")})") }
     rows.push(row)
   }
 

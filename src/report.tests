@@ -12,12 +12,42 @@ test "all of a drawn file's printed plan agrees with the model" (seed: Int) {
   jobs = listed_jobs(team, printed)
   setups = jobs.map(job => job.setup)
   model.expect_good_cover(team, setups)
-  expect jobs.all(job => model.fits(job.setup, team.machines[job.machine].runs))
-  expect jobs.map(job => team.machines[job.machine].tester).is_sorted()
+  expect jobs.all(job => model.fits(job.setup, team.machines[model.machine_of(job)].runs))
+  expect jobs.map(job => team.machines[model.machine_of(job)].tester).is_sorted()
 
   var expected = expected_summary(team, setups) + expected_list(team, jobs)
   for tester in 0..team.testers.size { expected.append(expected_worksheet(team, jobs, tester)) }
   expect printed == expected + expected_coverage(team, setups)
+}
+
+test "done setups are counted, marked and saved, even if their machine is gone" {
+  team = parse.read_team("setting A: a, b\nsetting B: x, y\nrequire A = b\nmachine Ann / PC")
+  jobs = [
+    model.done(2, 0, [0, 0]),
+    Job { ..model.done(4, 0, [1, 0]), place: :gone("Bo", "Mac") },
+    model.done(5, 0, [0, 0]),
+    model.planned(10, 0, [1, 1]),
+  ]
+
+  plan = Plan { jobs, entries: coverage.account(team, jobs.map(job => job.setup)) }
+  expect summary(team, plan).ends_with("run them\nSetups done: 3 of 4. Pairs tested: 2 of 3.\n")
+  expect setup_list(team, plan) == """
+    # Setups
+
+    Setup  Tester  Machine  A  B
+    2      Ann     PC       a  x  (done)
+    4      Bo      Mac      b  x  (done, required)
+    5      Ann     PC       a  x  (done)
+    10     Ann     PC       b  y
+
+    """
+
+  expect saved_lines(team, jobs[1..]) == """
+    done 4 Bo / Mac: A = b, B = x
+    done 5 Ann / PC: A = a, B = x
+    planned 10 Ann / PC: A = b, B = y
+
+    """
 }
 
 // A line that isn't blank. Two spaces or more separate its cells, and no name has two in a row.
@@ -79,7 +109,7 @@ fn expected_list(team: Team, jobs: [Job]) -> List<Row> {
   rows[1].append(team.settings.map(setting => setting.name))
   var unmet = copy team.required
   for at, job in jobs {
-    machine = team.machines[job.machine]
+    machine = team.machines[model.machine_of(job)]
     var row: Row = ["{at + 1}", team.testers[machine.tester], machine.name]
     for index, option in job.setup { row.push(team.settings[index].options[option]) }
 
@@ -97,12 +127,13 @@ fn expected_list(team: Team, jobs: [Job]) -> List<Row> {
 fn expected_worksheet(team: Team, jobs: [Job], tester: Size) -> List<Row> {
   var installed = Map<Int, List<Int>>(), steps = List<Row>(), count = 0, reconfiguring = 0
   for at, job in jobs {
-    machine = team.machines[job.machine]
+    machine = team.machines[model.machine_of(job)]
     if machine.tester != tester { continue }
     var options = List<Row>(), minutes = 0
     for index, setting in team.settings {
       var row: Row = [setting.name, setting.options[job.setup[index]]]
-      if installed.get(job.machine) is some(before) and before[index] != job.setup[index] {
+      if installed.get(model.machine_of(job)) is some(before)
+          and before[index] != job.setup[index] {
         row.push("(change from {setting.options[before[index]]})")
         minutes += setting.change_minutes
       }
@@ -110,11 +141,16 @@ fn expected_worksheet(team: Team, jobs: [Job], tester: Size) -> List<Row> {
       options.push(row)
     }
 
-    changes = if installed.has(job.machine) { ", after {hours(minutes)} of changes" } else { "" }
+    changes = if installed.has(model.machine_of(job)) {
+      ", after {hours(minutes)} of changes"
+    } else {
+      ""
+    }
+
     steps.push(["[ ] Setup {at + 1} on {machine.name}{changes}"])
     steps.append(options)
     steps.push(["Notes:"])
-    installed[job.machine] = job.setup
+    installed[model.machine_of(job)] = job.setup
     count += 1
     reconfiguring += minutes
   }

@@ -51,7 +51,7 @@ fn Schedule.jobs(self, problem: Problem) -> List<Job> {
   for machine in positions(@routes.size).sorted_by(at => problem.team.machines[at].tester) {
     for position in @routes[machine] {
       number = big.Integer.from_int(jobs.size + 1)
-      jobs.push(Job { number, machine, setup: problem.setups[position] })
+      jobs.push(Job { number, place: :listed(machine), setup: problem.setups[position] })
     }
   }
 

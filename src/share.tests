@@ -5,9 +5,9 @@ import ./parse
 fn loads_of(team: Team, jobs: [Job]) -> List<Int> {
   var loads = List.filled(team.testers.size, 0)
   for at, job in jobs {
-    edit load = loads[team.machines[job.machine].tester]
+    edit load = loads[team.machines[model.machine_of(job)].tester]
     load += team.test_minutes
-    previous = jobs[..at].last_where(other => other.machine == job.machine) else continue
+    previous = jobs[..at].last_where(other => other.place == job.place) else continue
     for index, setting in team.settings {
       if previous.setup[index] != job.setup[index] { load += setting.change_minutes }
     }
@@ -25,7 +25,7 @@ fn best_score(team: Team, jobs: [Job], left: [Setup]) -> Int {
   for machine, each_machine in team.machines {
     if not model.fits(setup, each_machine.runs) { continue }
     for at in 0..=jobs.size {
-      if at < jobs.size and jobs[at].machine != machine { continue }
+      if at < jobs.size and model.machine_of(jobs[at]) != machine { continue }
       more = jobs[..at] + [model.planned(1, machine, setup)] + jobs[at..]
       best = min(best, best_score(team, more, left[1..]))
     }
@@ -44,8 +44,10 @@ test "each setup goes to one machine that can run it" (seed: Int, count: u8) {
   setups = some_setups(team, seed, count % 8)
   jobs = share_out(team, setups)
   expect jobs.map(job => job.setup).sorted() == setups.sorted()
-  expect jobs.all(job => model.fits(job.setup, team.machines[job.machine].runs))
-  expect jobs.map(job => (team.machines[job.machine].tester, job.machine)).is_sorted()
+  expect jobs.all(job => model.fits(job.setup, team.machines[model.machine_of(job)].runs))
+  expect jobs
+    .map(job => (team.machines[model.machine_of(job)].tester, model.machine_of(job)))
+    .is_sorted()
 }
 
 test "the running loads are the real ones, after changes of every kind" (seed: Int) {

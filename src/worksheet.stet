@@ -1,6 +1,6 @@
 // A tester's worksheet: their setups in order, each with what has to change to reach it.
 import unicode
-import ./jobs { Job }
+import ./jobs { Job, Place, has_machines }
 import ./setups { change_minutes, minutes_between }
 import ./team { Team, has_known_testers }
 
@@ -10,24 +10,47 @@ data Step { job: Size, previous_job: Size?, change_minutes: Int }
 data Worksheet { tester: Size, steps: List<Step>, testing_minutes: Int, reconfiguring_minutes: Int }
 
 spec fn is_for(team: Team, job: Job, tester: Int) -> Bool {
-  team.machines.get(job.machine) is some(machine) and machine.tester == tester
+  :listed(at) = job.place else return false
+  not job.is_done and team.machines.get(at) is some(machine) and machine.tester == tester
 }
 
 spec fn times_listed(sheet: Worksheet, job: Int) -> Int {
   sheet.steps.count(step => step.job == job)
 }
 
-// The step starts from the setup that was last on the same machine, if there was one.
+// Whether the machine has a job that's still to do among these positions.
+spec fn has_work(jobs: [Job], place: Place, start: Int, end: Int) -> Bool {
+  any at, job in jobs { start <= at < end and job.place == place and not job.is_done }
+}
+
+// Before the job at `until`, a machine has the last setup that it's to do before then. If there's
+// none, it has its highest-numbered done setup, if it has one.
+spec fn is_installed(jobs: [Job], place: Place, until: Int, installed: Size?) -> Bool {
+  at = installed
+    else return not has_work(jobs, place, 0, until)
+      and every job in jobs { not (job.place == place and job.is_done) }
+
+  job = jobs.get(at) else return false
+  job.place == place
+    and if job.is_done {
+      not has_work(jobs, place, 0, until) and every later in at + 1..jobs.size {
+        not (jobs[later].place == place and jobs[later].is_done)
+      }
+    } else {
+      at < until and not has_work(jobs, place, at + 1, until)
+    }
+}
+
+// The step starts from the setup that's on its machine by then, if that's known.
 spec fn is_true_step(team: Team, jobs: [Job], step: Step) -> Bool {
   job = jobs.get(step.job) else return false
-  previous = step.previous_job
-    else return step.change_minutes == 0
-      and every at in 0..step.job { jobs[at].machine != job.machine }
-
-  previous < step.job
-    and jobs[previous].machine == job.machine
-    and (every at in previous + 1..step.job { jobs[at].machine != job.machine })
-    and step.change_minutes == minutes_between(team, jobs[previous].setup, job.setup)
+  is_installed(jobs, job.place, step.job, step.previous_job)
+    and step.change_minutes
+      == if step.previous_job is some(previous) {
+        minutes_between(team, jobs[previous].setup, job.setup)
+      } else {
+        0
+      }
 }
 
 pub fn for_tester(team: Team, jobs: [Job], tester: Size) -> Text {
@@ -36,7 +59,7 @@ pub fn for_tester(team: Team, jobs: [Job], tester: Size) -> Text {
 
 pub fn for_everyone(team: Team, jobs: [Job]) -> List<Text> {
   proved require has_known_testers(team)
-  proved require every job in jobs { job.machine < team.machines.size }
+  proved require has_machines(team, jobs)
 
   // Each tester's text is the one that they get if they print theirs alone.
   claim result.size == team.testers.size
@@ -49,10 +72,12 @@ pub fn for_everyone(team: Team, jobs: [Job]) -> List<Text> {
 
 fn all_worksheets(team: Team, jobs: [Job]) -> List<Worksheet> {
   proved require has_known_testers(team)
-  proved require every job in jobs { job.machine < team.machines.size }
+  proved require has_machines(team, jobs)
 
-  // Each setup is on exactly one worksheet, and just once there.
-  claim every at in 0..jobs.size { result.sum(sheet => times_listed(sheet, at)) == 1 }
+  // A done setup is on no worksheet. Any other is on exactly one, and just once there.
+  claim every at, job in jobs {
+    result.sum(sheet => times_listed(sheet, at)) == if job.is_done { 0 } else { 1 }
+  }
 
   // Each tester has their own.
   claim result.size == team.testers.size
@@ -61,8 +86,9 @@ fn all_worksheets(team: Team, jobs: [Job]) -> List<Worksheet> {
   var sheets = List<Worksheet>()
   for tester in 0..team.testers.size {
     invariant every at, job in jobs {
-      sheets.sum(sheet => times_listed(sheet, at))
-        == if team.machines[job.machine].tester < tester { 1 } else { 0 }
+      is_listed =
+        not job.is_done and job.place is :listed(machine) and team.machines[machine].tester < tester
+      sheets.sum(sheet => times_listed(sheet, at)) == if is_listed { 1 } else { 0 }
     }
 
     sheets.push(worksheet_for(team, jobs, tester))
@@ -74,7 +100,7 @@ fn all_worksheets(team: Team, jobs: [Job]) -> List<Worksheet> {
 fn worksheet_for(team: Team, jobs: [Job], tester: Size) -> Worksheet {
   claim result.tester == tester
 
-  // It has each of this tester's jobs once, in the plan's order, and nobody else's.
+  // It has each job that this tester has left to do once, in the plan's order, and no other.
   claim every at, job in jobs {
     times_listed(result, at) == if is_for(team, job, tester) { 1 } else { 0 }
   }
@@ -86,7 +112,11 @@ fn worksheet_for(team: Team, jobs: [Job], tester: Size) -> Worksheet {
 
   var steps = List<Step>()
   for at, job in jobs {
-    if team.machines[job.machine].tester == tester { steps.push(step_for(team, jobs, at)) }
+    if not job.is_done
+        and job.place is :listed(machine)
+        and team.machines[machine].tester == tester {
+      steps.push(step_for(team, jobs, at))
+    }
   }
 
   Worksheet {
@@ -101,11 +131,19 @@ fn step_for(team: Team, jobs: [Job], at: Size) -> Step {
   claim result.job == at and is_true_step(team, jobs, result)
 
   job = jobs[at]
-  previous = jobs[..at].find_last_where(earlier => earlier.machine == job.machine)
+  previous = installed_before(jobs, job.place, at)
     else return Step { job: at, previous_job: none, change_minutes: 0 }
 
   minutes = change_minutes(team, jobs[previous].setup, job.setup)
   Step { job: at, previous_job: previous, change_minutes: minutes }
+}
+
+// The position of the job whose setup is on a machine once it has done its jobs before `until`.
+pub fn installed_before(jobs: [Job], place: Place, until: Size) -> Size? {
+  claim is_installed(jobs, place, until, result)
+
+  jobs[..until].find_last_where(job => job.place == place and not job.is_done)
+    else jobs.find_last_where(job => job.place == place and job.is_done)
 }
 
 fn sheet_text(team: Team, jobs: [Job], sheet: Worksheet) -> Text {
@@ -123,7 +161,7 @@ fn sheet_text(team: Team, jobs: [Job], sheet: Worksheet) -> Text {
 fn step_text(team: Team, jobs: [Job], step: Step) -> Text {
   job = jobs[step.job]
   previous = step.previous_job.map(at => jobs[at].setup[..])
-  var text = "\n[ ] Setup {job.number} on {team.machines[job.machine].name}"
+  var text = "\n[ ] Setup {job.number} on {job.names(team).1}"
   if previous is not none {
     text.add(", after {time_text(step.change_minutes)} of changes")
   }

@@ -47,3 +47,38 @@ test "changes are counted on each machine by itself, and only for this tester" {
 
     """
 }
+
+test "a machine starts from its highest-numbered done setup, which is on no worksheet" {
+  team = parse.read_team("""
+    setting System (60 min): Windows, macOS
+    setting Zoom (2 min): 100%, 200%
+    testing 20 min
+    machine Ann / Mac
+    machine Ann / PC
+    """)
+
+  jobs = [
+    model.done(2, 0, [0, 0]),
+    model.planned(3, 0, [0, 1]),
+    model.done(7, 0, [1, 0]),
+    model.done(8, 1, [0, 0]),
+    model.planned(12, 0, [1, 1]),
+  ]
+
+  expect for_tester(team, jobs, 0) == """
+    # Worksheet for Ann
+
+    2 setups: about 40 min of testing and 2 h 2 min of reconfiguring.
+
+    [ ] Setup 3 on Mac, after 1 h 2 min of changes
+        System  Windows  (change from macOS)
+        Zoom    200%     (change from 100%)
+        Notes:
+
+    [ ] Setup 12 on Mac, after 1 h of changes
+        System  macOS  (change from Windows)
+        Zoom    200%
+        Notes:
+
+    """
+}
