@@ -11,10 +11,16 @@ pub spec fn can_be_tested(team: Team, wanted: [Condition]) -> Bool {
   any setup: Setup { is_testable(team, setup) and meets_all(setup, wanted) }
 }
 
-// It names the line of a required setup that really can't be tested, and gives the true reason.
-pub spec fn is_true_refusal(team: Team, mistake: Mistake) -> Bool {
+pub spec fn is_met(setups: [Setup], required: Requirement) -> Bool {
+  any setup in setups { meets_all(setup, required.pattern) }
+}
+
+// It names the line of a required setup that isn't among those kept and really can't be tested, and
+// gives the true reason.
+pub spec fn is_true_refusal(team: Team, kept: [Setup], mistake: Mistake) -> Bool {
   any required in team.required {
     mistake.line_number == required.line_number
+      and not is_met(kept, required)
       and not can_be_tested(team, required.pattern)
       and mistake.message == reason_for(team, required)
   }
@@ -30,14 +36,16 @@ spec fn reason_for(team: Team, required: Requirement) -> Str {
   }
 }
 
-pub fn choose_setups(team: Team) -> List<Setup> {
-  claim if fails mistake { is_true_refusal(team, mistake) }
+// Returns the setups that are needed beside the kept ones.
+pub fn choose_setups(team: Team, kept: [Setup]) -> List<Setup> {
+  claim if fails mistake { is_true_refusal(team, kept, mistake) }
 
   var rng = random.new(1)  // The seed is fixed, so that a file always gives the same plan.
-  var draft = Draft.new(team.settings)
+  var draft = Draft.new(team.settings, kept)
+  unmet = team.required.filter(required => not kept.any(setup => matches(setup, required.pattern)))
 
   // A fuller requirement may meet a looser one too, so it goes first.
-  for required in team.required.sorted_by(each => -each.pattern.size) {
+  for required in unmet.sorted_by(each => -each.pattern.size) {
     if draft.setups.any(setup => matches(setup, required.pattern)) { continue }
     setup = useful_setup(team, draft, required.pattern, edit rng) else fail refusal(team, required)
     draft.add(setup)
@@ -50,8 +58,9 @@ pub fn choose_setups(team: Team) -> List<Setup> {
     if useful_setup(team, draft, pair.pattern(), edit rng) is some(setup) { draft.add(setup) }
   }
 
-  draft.prune(team)
-  shrink.shorten(team, draft, rng)
+  rest = Team { ..team, required: unmet }
+  draft.prune(rest)
+  shrink.shorten(rest, kept, draft, rng)
 }
 
 // Returns a testable setup with the wanted options and many new pairs, if there's any.

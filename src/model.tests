@@ -118,20 +118,21 @@ pub fn pairs_in(setups: [List<Int>]) -> Set<(Int, Int, Int, Int)> {
   found
 }
 
-// The setups can be tested, have all that's required and every pair that can be tested, and would
-// lose some of that without any one of them.
-pub fn expect_good_cover(team: Team, setups: [List<Int>]) {
+// The setups can be tested. With the kept ones, they have all that's required and every pair that
+// can be tested, and would lose some of that without any one of them.
+pub fn expect_good_cover(team: Team, setups: [List<Int>], kept: [List<Int>] = []) {
   testable = all_testable(team)
+  all = kept + setups
   expect setups.all(setup => testable.has(setup))
-  expect has_required(team, setups)
-  expect pairs_in(setups) == pairs_in(testable)
+  expect has_required(team, all)
+  expect pairs_in(all) == pairs_in(kept + testable)
 
   for at in 0..setups.size {
-    others = setups[..at] + setups[at + 1..]
-    expect pairs_in(others).size < pairs_in(setups).size or not has_required(team, others)
+    others = kept + setups[..at] + setups[at + 1..]
+    expect pairs_in(others).size < pairs_in(all).size or not has_required(team, others)
   }
 }
 
-fn has_required(team: Team, setups: [List<Int>]) -> Bool {
+pub fn has_required(team: Team, setups: [List<Int>]) -> Bool {
   team.required.all(required => setups.any(setup => fits(setup, required.pattern)))
 }

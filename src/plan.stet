@@ -61,14 +61,14 @@ spec fn is_good(team: Team, jobs: [Job]) -> Bool {
 
 pub fn make_plan(team: Team) -> Plan {
   claim succeeds == every required in team.required { can_be_tested(team, required.pattern) }
-  claim if fails mistake { is_true_refusal(team, mistake) }
+  claim if fails mistake { is_true_refusal(team, [], mistake) }
   claim if succeeds {
     is_true_account(team, setups_in(result.jobs), result.entries)
   }
 
   claim if succeeds { is_good(team, result.jobs) }
 
-  jobs = share.share_out(team, cover.choose_setups(team))
+  jobs = share.share_out(team, cover.choose_setups(team, []))
   checked_plan(team, jobs) else panic("the search proposed a plan that breaks a rule")
 }
 
