@@ -1,4 +1,5 @@
 // Makes the plan. The searches only propose one, and the checks here decide whether it's printed.
+import big
 import ./cover { can_be_tested, is_true_refusal }
 import ./coverage { Entry, is_covered, is_true_account }
 import ./jobs { Job }
@@ -68,7 +69,7 @@ pub fn make_plan(team: Team) -> Plan {
 
   claim if succeeds { is_good(team, result.jobs) }
 
-  jobs = share.share_out(team, cover.choose_setups(team, []))
+  jobs = share.share_out(team, [], cover.choose_setups(team, []), big.Integer.from_int(0))
   checked_plan(team, jobs) else panic("the search proposed a plan that breaks a rule")
 }
 

@@ -1,13 +1,13 @@
-// Gives each setup to a machine, and puts each machine's setups in order.
+// Gives each new setup to a machine, and puts them in order after that machine's kept jobs.
 //
 // A tester's load is their time spent testing and reconfiguring. We look for the least sum of the
 // loads' squares, which rewards both less reconfiguring and a more even share. The search is
 // simulated annealing: it makes random changes, and accepts fewer bad ones as it goes on.
-import big
 import random
-import ./jobs { Job }
+import ./jobs { Job, Number }
 import ./setups { Setup, change_minutes, matches }
 import ./team { Team }
+import ./worksheet
 
 const steps_per_setup = 1_000
 const max_steps_per_round = 1_000_000
@@ -17,21 +17,42 @@ const rounds = 8
 const coldest = 0.1
 
 // Setups are known here by their positions in `setups`.
-type Problem { team: read Team, setups: [Setup] }
+type Problem {
+  team: read Team,
+  setups: List<Setup>,  // The new ones, and then those that machines start from.
+  new_count: Size,
+  starts: List<Int?>,     // For each machine, what's on it after its kept jobs, if that's known.
+  kept_loads: List<Int>,  // For each tester, the minutes of the kept jobs that aren't done.
+}
+
+fn Problem.new(team: Team, kept: [Job], new_setups: [Setup]) -> Problem {
+  var setups = copy new_setups, starts = List<Int?>()
+  for machine in 0..team.machines.size {
+    if worksheet.installed_before(kept, :listed(machine), kept.size) is some(at) {
+      starts.push(setups.size)
+      setups.push(kept[at].setup)
+    } else {
+      starts.push(none)
+    }
+  }
+
+  kept_loads = List.filled_by(team.testers.size, at => worksheet.total_minutes(team, kept, at))
+  Problem { team, setups, new_count: new_setups.size, starts, kept_loads }
+}
 
 type Schedule {
-  routes: List<List<Int>>,  // For each machine, its setups in order.
+  routes: List<List<Int>>,  // For each machine, its new setups in order.
   loads: List<Int>,         // For each tester, in minutes.
 }
 
 // A part of a machine's route. It may be empty.
 data Stretch { machine: Size, start: Int, end: Int }
 
-// Each setup has to run on some machine. The jobs are numbered and listed by tester, then by
-// machine, and then in the order to do them.
-pub fn share_out(team: Team, setups: [Setup]) -> List<Job> {
+// Each setup has to run on some machine. The new jobs are numbered from one above `highest`: by
+// tester, then by machine, and then in the order to do them.
+pub fn share_out(team: Team, kept: [Job], setups: [Setup], highest: Number) -> List<Job> {
   if setups.is_empty() { return [] }
-  problem = Problem { team, setups }
+  problem = Problem(team, kept, setups)
   var best = first_schedule(problem)
   var rng = random.new(1)  // The seed is fixed, so that a file always gives the same plan.
 
@@ -43,14 +64,14 @@ pub fn share_out(team: Team, setups: [Setup]) -> List<Job> {
     if attempt.score() < best.score() { best = attempt }
   }
 
-  best.jobs(problem)
+  best.jobs(problem, highest)
 }
 
-fn Schedule.jobs(self, problem: Problem) -> List<Job> {
+fn Schedule.jobs(self, problem: Problem, highest: Number) -> List<Job> {
   var jobs = List<Job>()
   for machine in positions(@routes.size).sorted_by(at => problem.team.machines[at].tester) {
     for position in @routes[machine] {
-      number = big.Integer.from_int(jobs.size + 1)
+      number = highest.add_int(jobs.size + 1)
       jobs.push(Job { number, place: :listed(machine), setup: problem.setups[position] })
     }
   }
@@ -63,14 +84,16 @@ fn first_schedule(problem: Problem) -> Schedule {
   team = problem.team
   slowest_first =
     positions(team.settings.size).sorted_by(at => -Int(team.settings[at].change_minutes))
-  keys = problem.setups.map(setup => slowest_first.map(setting => setup[setting]))
+  keys =
+    problem.setups[..problem.new_count].map(setup => slowest_first.map(setting => setup[setting]))
 
   var routes = List.filled(team.machines.size, List<Int>())
-  var loads = List.filled(team.testers.size, 0)
+  var loads = copy problem.kept_loads
   for position in positions(keys.size).sorted_by(at => keys[at][..]) {
     able = positions(team.machines.size).filter(machine => problem.can_run(machine, [position]))
     offers = able.map(machine => {
-      extra = problem.minutes_for(routes[machine].last(), [position], none)
+      extra =
+        problem.minutes_for(routes[machine].last() else problem.starts[machine], [position], none)
       (loads[team.machines[machine].tester] + extra, machine)
     })
 
@@ -90,7 +113,7 @@ fn anneal(
   hottest: F64,
   edit rng: random.Rng,
 ) -> Schedule {
-  steps = min(steps_per_setup * problem.setups.size, max_steps_per_round)
+  steps = min(steps_per_setup * problem.new_count, max_steps_per_round)
   cooling = (coldest / hottest).pow(1.0 / F64(steps))
 
   // One more minute on an average load adds about this much to the score.
@@ -118,7 +141,12 @@ fn Problem.can_run(self, machine: Size, part: [Int]) -> Bool {
   part.all(position => matches(@setups[position], @team.machines[machine].runs))
 }
 
-// Nothing is counted before a machine's first setup or after its last.
+// The setup at this place in a machine's route. The one that it starts from is at -1.
+fn Problem.setup_at(self, machine: Size, route: [Int], place: Int) -> Int? {
+  if place < 0 { @starts[machine] } else { route.get(place) }
+}
+
+// Nothing is counted after a machine's last setup, or before its first if it has no start.
 fn Problem.gap(self, from: Int?, to: Int?) -> Int {
   if from is some(a) and to is some(b) { change_minutes(@team, @setups[a], @setups[b]) } else { 0 }
 }
@@ -179,7 +207,8 @@ fn Schedule.part(self, stretch: Stretch) -> [Int] {
 // How much longer the route takes with `part` in place of the stretch.
 fn Schedule.extra_minutes(self, problem: Problem, stretch: Stretch, part: [Int]) -> Int {
   route = @routes[stretch.machine]
-  (before, after) = (route.get(stretch.start - 1), route.get(stretch.end))
+  (before, after) =
+    (problem.setup_at(stretch.machine, route, stretch.start - 1), route.get(stretch.end))
   problem.minutes_for(before, part, after) - problem.minutes_for(before, @part(stretch), after)
 }
 
@@ -220,5 +249,5 @@ fn Schedule.try_reversal(edit self, problem: Problem, stretch: Stretch, toleranc
 // The total time to go from each first place in a route to the second.
 fn Schedule.gaps(self, problem: Problem, machine: Size, places: [(Int, Int)]) -> Int {
   route = @routes[machine]
-  places.sum(((from, to)) => problem.gap(route.get(from), route.get(to)))
+  places.sum(((from, to)) => problem.gap(problem.setup_at(machine, route, from), route.get(to)))
 }

@@ -70,6 +70,12 @@ pub fn for_everyone(team: Team, jobs: [Job]) -> List<Text> {
   all_worksheets(team, jobs).map(sheet => sheet_text(team, jobs, sheet))
 }
 
+// How long the tester's worksheet takes in all.
+pub fn total_minutes(team: Team, jobs: [Job], tester: Size) -> Int {
+  sheet = worksheet_for(team, jobs, tester)
+  sheet.testing_minutes + sheet.reconfiguring_minutes
+}
+
 fn all_worksheets(team: Team, jobs: [Job]) -> List<Worksheet> {
   proved require has_known_testers(team)
   proved require has_machines(team, jobs)
