@@ -92,13 +92,15 @@ pub fn Draft.keeps_required(self, team: Team, position: Size, replacement: [Int]
   true
 }
 
+pub fn Draft.is_spare(self, team: Team, position: Size) -> Bool {
+  @sole_pairs(position) == 0 and @keeps_required(team, position, none)
+}
+
 // Removes setups until each one that's left is required or has a pair of its own. One pass is
 // enough, since removing a setup can't make another less needed.
 pub fn Draft.prune(edit self, team: Team) {
   for position in reverse 0..@setups.size {
-    if @sole_pairs(position) == 0 and @keeps_required(team, position, none) {
-      _ = @remove(position)
-    }
+    if @is_spare(team, position) { _ = @remove(position) }
   }
 }
 
