@@ -1,6 +1,6 @@
 // A job is a setup that has a number and a machine. A plan lists its jobs by number.
 import big
-import ./setups { Setup }
+import ./setups { Setup, meets_all }
 import ./team { Team }
 
 // The file may give a number of any size, and there's always one above it for a new setup.
@@ -23,4 +23,25 @@ pub spec fn has_machines(team: Team, jobs: [Job]) -> Bool {
   every job in jobs {
     job.is_done or (job.place is :listed(machine) and machine < team.machines.size)
   }
+}
+
+pub spec fn can_run(team: Team, job: Job) -> Bool {
+  job.place is :listed(machine)
+    and machine < team.machines.size
+    and meets_all(job.setup, team.machines[machine].runs)
+}
+
+pub spec fn setups_in(jobs: [Job]) -> [Setup] { jobs.map(job => job.setup) }
+
+// No number is used twice, either.
+pub spec fn is_in_order(jobs: [Job]) -> Bool {
+  every at, job in jobs {
+    every earlier in 0..at { jobs[earlier].number.value() < job.number.value() }
+  }
+}
+
+pub fn Job.is_before(self, other: Job) -> Bool {
+  claim result == (@number.value() < other.number.value())
+
+  @number.compare(other.number) < 0
 }

@@ -61,6 +61,24 @@ pub fn hopeful_team(seed: Int) -> Team {
   team
 }
 
+// Up to 23 saved jobs, in order. They take little notice of rules or machines, and some are equal.
+pub fn random_round(team: Team, seed: Int) -> List<Job> {
+  var rng = random.stream(seed, 7), saved = List<Job>(), number = 0
+  (all, testable) = (all_workable(Team { ..team, forbidden: [] }), all_testable(team))
+  share_done = rng.float()
+  for _ in 0..rng.below(if rng.chance(0.5) { 6 } else { 24 }) {
+    number += rng.between(1, 3)
+    setup = rng.choice(if rng.chance(0.3) { all } else { testable }) else continue
+    var job = planned(number, rng.below(team.machines.size), setup)
+    job.is_done = rng.chance(share_done)
+    if rng.chance(0.1) { job.place = :gone("Di", "iMac") }
+    if rng.chance(0.1) { job.place = :gone(team.testers[0], "Old Dell") }
+    saved.push(job)
+  }
+
+  saved
+}
+
 pub fn random_pattern(edit rng: random.Rng, team: Team, size: Int) -> Pattern {
   var pattern = List<Condition>()
   for setting in rng.sample(List.filled_by(team.settings.size, at => at), size) {
@@ -135,4 +153,53 @@ pub fn expect_good_cover(team: Team, setups: [List<Int>], kept: [List<Int>] = []
 
 pub fn has_required(team: Team, setups: [List<Int>]) -> Bool {
   team.required.all(required => setups.any(setup => fits(setup, required.pattern)))
+}
+
+fn runs(team: Team, job: Job) -> Bool {
+  job.place is :listed(machine) and fits(job.setup, team.machines[machine].runs)
+}
+
+// The setups of the saved jobs that are done and aren't forbidden.
+pub fn done_setups(team: Team, saved: [Job]) -> List<List<Int>> {
+  workable = all_workable(team)
+  saved.filter(job => job.is_done and workable.has(job.setup)).map(job => job.setup)
+}
+
+// The jobs are a right plan for this round. Returns its "Dropped" lines.
+pub fn expect_good_round(team: Team, saved: [Job], jobs: [Job]) -> List<Text> {
+  workable = all_workable(team)
+  usable = saved.filter(job => workable.has(job.setup) and (job.is_done or runs(team, job)))
+
+  // The new jobs are just what's missing, and are numbered in worksheet order.
+  added = jobs.filter(job => not saved.has(job))
+  expect_good_cover(team, added.map(job => job.setup), usable.map(job => job.setup))
+  highest = saved.map(job => job.number.to_int() else panic("too large")).max() else 0
+  for at, job in added {
+    expect job == planned(highest + 1 + at, machine_of(job), job.setup) and runs(team, job)
+  }
+
+  expect added.map(job => team.machines[machine_of(job)].tester).is_sorted()
+
+  var expected = usable + added
+  pair_count = pairs_in(expected.map(job => job.setup)).size
+  for job in usable.reversed() {
+    others = expected.filter(other => other != job)
+    setups = others.map(other => other.setup)
+    if not job.is_done and pairs_in(setups).size == pair_count and has_required(team, setups) {
+      expected = others
+    }
+  }
+
+  expect jobs == expected
+  saved.filter(job => not jobs.has(job)).map(job => {
+    reason = if not workable.has(job.setup) {
+      "it's forbidden"
+    } else if not runs(team, job) {
+      "its machine can't run it"
+    } else {
+      "it adds nothing"
+    }
+
+    "Dropped setup {job.number}: {reason}."
+  })
 }

@@ -1,24 +1,19 @@
 // Makes the plan. The searches only propose one, and the checks here decide whether it's printed.
-import big
-import ./cover { can_be_tested, is_true_refusal }
+import ./cover { can_be_tested, is_met, is_true_refusal }
 import ./coverage { Entry, is_covered, is_true_account }
-import ./jobs { Job }
+import ./jobs { Job, can_run, is_in_order, setups_in }
 import ./pairs { Pair, has_pair, is_pair }
+import ./round { Drop, usable_setups }
 import ./setups { Setup, is_forbidden, is_testable, is_workable, matches, meets_all }
 import ./share
 import ./solver
 import ./team { Condition, Team }
 
 // An entry knows a setup by the position of its job.
-pub data Plan { jobs: List<Job>, entries: List<Entry> }
+pub data Plan { jobs: List<Job>, entries: List<Entry>, dropped: List<Drop> }
 
-spec fn setups_in(jobs: [Job]) -> [Setup] { jobs.map(job => job.setup) }
-
-spec fn can_be_done(team: Team, job: Job) -> Bool {
-  is_workable(team, job.setup)
-    and job.place is :listed(machine)
-    and machine < team.machines.size
-    and meets_all(job.setup, team.machines[machine].runs)
+spec fn is_allowed(team: Team, job: Job) -> Bool {
+  is_workable(team, job.setup) and (job.is_done or can_run(team, job))
 }
 
 spec fn has_all_required(team: Team, setups: [Setup]) -> Bool {
@@ -54,49 +49,70 @@ spec fn has_all_testable(team: Team, setups: [Setup]) -> Bool {
 }
 
 spec fn is_good(team: Team, jobs: [Job]) -> Bool {
-  (every job in jobs { can_be_done(team, job) })
+  is_in_order(jobs)
+    and (every job in jobs { is_allowed(team, job) })
     and has_all_required(team, setups_in(jobs))
-    and (every at in 0..jobs.size { is_needed(team, setups_in(jobs), at) })
+    and (every at, job in jobs { job.is_done or is_needed(team, setups_in(jobs), at) })
     and has_all_testable(team, setups_in(jobs))
 }
 
-pub fn make_plan(team: Team) -> Plan {
-  claim succeeds == every required in team.required { can_be_tested(team, required.pattern) }
-  claim if fails mistake { is_true_refusal(team, [], mistake) }
+// The saved jobs have to be in order.
+pub fn make_plan(team: Team, saved: [Job]) -> Plan {
+  claim succeeds == every required in team.required {
+    is_met(usable_setups(team, saved), required) or can_be_tested(team, required.pattern)
+  }
+
+  claim if fails mistake { is_true_refusal(team, usable_setups(team, saved), mistake) }
   claim if succeeds {
     is_true_account(team, setups_in(result.jobs), result.entries)
   }
 
   claim if succeeds { is_good(team, result.jobs) }
 
-  jobs = share.share_out(team, [], cover.choose_setups(team, []), big.Integer.from_int(0))
-  checked_plan(team, jobs) else panic("the search proposed a plan that breaks a rule")
+  usable = round.usable(team, saved)
+  new_setups = cover.choose_setups(team, usable.map(job => job.setup))
+  kept = round.without_spares(team, usable, new_setups)
+  jobs = kept + share.share_out(team, kept, new_setups, round.highest_number(saved))
+  checked_plan(team, saved, jobs) else panic("the search proposed a plan that breaks a rule")
 }
 
-fn checked_plan(team: Team, jobs: List<Job>) -> Plan? {
+fn checked_plan(team: Team, saved: [Job], jobs: List<Job>) -> Plan? {
   claim if result is some(plan) { is_true_account(team, setups_in(plan.jobs), plan.entries) }
   claim if result is some(plan) { plan.jobs == jobs }
   claim (result is not none) == is_good(team, jobs)
 
-  if not jobs.all(job => check_job(team, job)) { return none }
+  if not check_order(jobs) or not jobs.all(job => check_job(team, job)) { return none }
   setups = jobs.map(job => job.setup)
   entries = coverage.account(team, setups)
   passes = check_required(team, setups)
-    and check_needed(team, setups, entries)
+    and check_needed(team, jobs, entries)
     and entries.all(entry => entry.status is not :uncovered or check_untestable(team, entry.pair))
-  if passes { Plan { jobs, entries } } else { none }
+  if passes {
+    Plan { jobs, entries, dropped: round.dropped(team, saved, jobs) }
+  } else {
+    none
+  }
+}
+
+fn check_order(jobs: [Job]) -> Bool {
+  claim result == is_in_order(jobs)
+
+  for at in 1..jobs.size {
+    if not jobs[at - 1].is_before(jobs[at]) { return false }
+  }
+
+  true
 }
 
 fn check_job(team: Team, job: Job) -> Bool {
-  claim result == can_be_done(team, job)
+  claim result == is_allowed(team, job)
 
   if job.setup.size != team.settings.size { return false }
   for at, setting in team.settings {
     if not 0 <= job.setup[at] < setting.options.size { return false }
   }
 
-  :listed(machine) = job.place else return false
-  not is_forbidden(team, job.setup) and matches(job.setup, team.machines[machine].runs)
+  round.fault(team, job) is none
 }
 
 fn check_required(team: Team, setups: [Setup]) -> Bool {
@@ -105,10 +121,11 @@ fn check_required(team: Team, setups: [Setup]) -> Bool {
   team.required.all(required => setups.any(setup => matches(setup, required.pattern)))
 }
 
-fn check_needed(team: Team, setups: [Setup], entries: [Entry]) -> Bool {
-  proved require is_true_account(team, setups, entries)
-  claim result == every at in 0..setups.size { is_needed(team, setups, at) }
+fn check_needed(team: Team, jobs: [Job], entries: [Entry]) -> Bool {
+  proved require is_true_account(team, setups_in(jobs), entries)
+  claim result == every at, job in jobs { job.is_done or is_needed(team, setups_in(jobs), at) }
 
+  setups = jobs.map(job => job.setup)
   var needed = Set<Int>()
   for done, entry in entries {
     invariant every at in needed { is_needed(team, setups, at) }
@@ -143,8 +160,8 @@ fn check_needed(team: Team, setups: [Setup], entries: [Entry]) -> Bool {
     if only_match(setups, required.pattern) is some(at) { _ = needed.add(at) }
   }
 
-  for at in 0..setups.size {
-    if not needed.has(at) { return false }
+  for at, job in jobs {
+    if not job.is_done and not needed.has(at) { return false }
   }
 
   true

@@ -3,9 +3,21 @@ import ./parse
 
 test "every team gets a good plan, and always the same one" (seed: Int) {
   team = model.demanding_team(seed)
-  plan = make_plan(team)
+  plan = make_plan(team, [])
   model.expect_good_cover(team, plan.jobs.map(job => job.setup))
-  expect plan == make_plan(team)
+  expect plan == make_plan(team, [])
+}
+
+test "every saved job is kept or dropped as the model says" (seed: Int) {
+  team = model.hopeful_team(seed)
+  saved = model.random_round(team, seed)
+  plan = make_plan(team, saved) catch _ {
+    expect not model.has_required(team, model.done_setups(team, saved) + model.all_testable(team))
+    return
+  }
+
+  expect plan.dropped.map(drop => "Dropped setup {drop.job.number}: {drop.reason.text}.")
+    == model.expect_good_round(team, saved, plan.jobs)
 }
 
 // Each job is written as its machine, and then its options.
@@ -20,7 +32,7 @@ fn passes(rules: Str, jobs: [[Int; 4]]) -> Bool {
     """)
 
   numbered = List.filled_by(jobs.size, at => model.planned(at + 1, jobs[at][0], jobs[at][1..]))
-  checked_plan(team, numbered) is not none
+  checked_plan(team, [], numbered) is not none
 }
 
 test "the checks refuse a plan that breaks any one rule" {

@@ -52,6 +52,10 @@ fn summary(team: Team, plan: Plan) -> Text {
     text.add(" Pairs tested: {tested.with_commas()} of {totals.covered.with_commas()}.\n")
   }
 
+  for drop in plan.dropped {
+    text.add("Dropped setup {drop.job.number}: {drop.reason.text}.\n")
+  }
+
   // This is often the first sign of a wrong rule.
   for at, setting in team.settings {
     for option in unused_options(team, plan, at) {

@@ -7,7 +7,7 @@ import ./parse
 test "all of a drawn file's printed plan agrees with the model" (seed: Int) {
   drawn_file.File { text, team } = drawn_file.write(model.demanding_team(seed), seed)
   read = parse.read_team(text)
-  printed = rows_of(whole_plan(read, plan.make_plan(read)))
+  printed = rows_of(whole_plan(read, plan.make_plan(read, [])))
 
   jobs = listed_jobs(team, printed)
   setups = jobs.map(job => job.setup)
@@ -29,7 +29,7 @@ test "done setups are counted, marked and saved, even if their machine is gone" 
     model.planned(10, 0, [1, 1]),
   ]
 
-  plan = Plan { jobs, entries: coverage.account(team, jobs.map(job => job.setup)) }
+  plan = Plan { jobs, entries: coverage.account(team, jobs.map(job => job.setup)), dropped: [] }
   expect summary(team, plan).ends_with("run them\nSetups done: 3 of 4. Pairs tested: 2 of 3.\n")
   expect setup_list(team, plan) == """
     # Setups

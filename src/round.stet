@@ -1,8 +1,8 @@
 // A round is the jobs that a file has saved. This decides which of them leave the plan, and why.
 import big
 import ./draft { Draft }
-import ./jobs { Job, Number }
-import ./setups { Setup, is_forbidden, matches }
+import ./jobs { Job, Number, can_run, setups_in }
+import ./setups { Setup, is_forbidden, matches, meets_all }
 import ./team { Team }
 
 pub table Reason | text: Str {
@@ -13,8 +13,22 @@ pub table Reason | text: Str {
 
 pub data Drop { job: Job, reason: Reason }
 
+spec fn is_banned(team: Team, job: Job) -> Bool {
+  any rule in team.forbidden { meets_all(job.setup, rule) }
+}
+
+spec fn is_usable(team: Team, job: Job) -> Bool {
+  not is_banned(team, job) and (job.is_done or can_run(team, job))
+}
+
+pub spec fn usable_setups(team: Team, saved: [Job]) -> [Setup] {
+  setups_in(saved.filter(job => is_usable(team, job)))
+}
+
 // Why a saved job has to go, whatever else is in the plan.
-fn fault(team: Team, job: Job) -> Reason? {
+pub fn fault(team: Team, job: Job) -> Reason? {
+  claim (result is none) == is_usable(team, job)
+
   if is_forbidden(team, job.setup) { return :forbidden }
   if job.is_done { return none }
   :listed(machine) = job.place else return :cannot_run
