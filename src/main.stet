@@ -34,15 +34,16 @@ data UnknownTester { message: Text }
 fn output_for(input: [u8], wanted: Wanted) -> Text uses nothing {
   text = input.utf8() else fail Mistake { line_number: none, message: "the file isn't UTF-8 text" }
   team = parse.read_team(text)
+  saved = parse.read_saved(team, text)
   match wanted {
-    :whole_plan => report.whole_plan(team, plan.make_plan(team, []))
-    :saved_lines => report.saved_lines(team, plan.make_plan(team, []).jobs)
+    :whole_plan => report.whole_plan(team, plan.make_plan(team, saved))
+    :saved_lines => report.saved_lines(team, plan.make_plan(team, saved).jobs)
     :worksheet(name) => {
       tester = parse.find_tester(team, name) else fail UnknownTester {
         message: "there's no tester called \"{name}\", only {team.testers.join(", ")}",
       }
 
-      worksheet.for_tester(team, plan.make_plan(team, []).jobs, tester)
+      worksheet.for_tester(team, plan.make_plan(team, saved).jobs, tester)
     }
   }
 }

@@ -103,7 +103,7 @@ spec fn has_line(team: Team, line: Line) -> Bool {
     :forbidden => any rule in team.forbidden { gives_rule(team, line, rule) }
     :required => any required in team.required { gives_requirement(team, line, required) }
     :machine => any machine in team.machines { gives_machine(team, line, machine) }
-    :testing => true
+    :testing | :done | :planned => true
   }
 }
 

@@ -1,7 +1,10 @@
 // Reads a team's file. README.md describes the format.
-part meaning
+part meaning, saved
 
+import big
 import unicode
+import ./jobs { Job, Number, Place }
+import ./setups { Setup }
 import ./team {
   Condition, Machine, Minutes, Mistake, Pattern, Requirement, Setting, Team, has_known_testers,
 }
@@ -9,7 +12,7 @@ import ./team {
 const default_change_minutes: Minutes = 1
 const default_test_minutes: Minutes = 30
 
-type Keyword = setting | forbidden | required | machine | testing
+type Keyword = setting | forbidden | required | machine | testing | done | planned
 
 data Line { number: Int, keyword: Keyword, rest: Str }
 
@@ -67,6 +70,8 @@ fn keyword_named(word: Str) -> Keyword? {
     "require" => :required
     "machine" => :machine
     "testing" => :testing
+    "done" => :done
+    "planned" => :planned
     else => none
   }
 }
@@ -99,7 +104,8 @@ fn split_lines(text: Str) -> List<Line> {
     word = first_word(content)
     keyword = keyword_named(word) else fail Mistake {
       line_number: index + 1,
-      message: "a line starts with setting, forbid, require, machine or testing, not \"{word}\"",
+      message: "a line starts with setting, forbid, require, machine, testing, done or planned,"
+        + " not \"{word}\"",
     }
 
     lines.push(Line { number: index + 1, keyword, rest: unicode.trim(content[word.size..]) })
@@ -142,6 +148,7 @@ fn add_line(edit team: Team, line: Line) {
       team.test_minutes = read_minutes(line.rest)
       if team.test_minutes == 0 { fail Problem { message: "testing takes at least 1 min" } }
     }
+    :done | :planned => {}  // These are for `read_saved`.
   }
 }
 

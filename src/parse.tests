@@ -5,7 +5,10 @@ import ./model
 const two_settings = "setting System: Windows, macOS, Linux\nsetting Reader: NVDA, VoiceOver\n"
 
 fn mistake_in(text: Str) -> Text {
-  _ = read_team(text) catch mistake { return "{mistake.line_number else 0}: {mistake.message}" }
+  _ = read_saved(read_team(text), text) catch mistake {
+    return "{mistake.line_number else 0}: {mistake.message}"
+  }
+
   "no mistake"
 }
 
@@ -138,9 +141,54 @@ test "says what's wrong with a machine" {
 
 test "says what's wrong with the file as a whole" {
   expect mistake_on_line_3("ban Reader = NVDA")
-    == "3: a line starts with setting, forbid, require, machine or testing, not \"ban\""
+    == "3: a line starts with setting, forbid, require, machine, testing, done or planned,"
+      + " not \"ban\""
   expect mistake_in(each("", "setting A: x\nmachine Ann / PC"))
     == "0: it takes at least two settings to make a pair"
   expect mistake_in(two_settings)
     == "0: nobody has a machine, so add a line such as \"machine Ann / Laptop\""
+}
+
+test "reads saved lines in any order, with a machine's names as it's listed or else as written" {
+  text = """
+    PLANNED 010 ann/pc: reader = nvda, system = LINUX
+    {two_settings}
+    done 9 ANN / old  dell: System = macOS, Reader = VoiceOver  # two bugs filed
+    done 2 di / pc: System = Windows, Reader = NVDA
+    machine Bo / Old Dell
+    machine Ann / PC
+    """
+
+  expect read_saved(read_team(text), text) == [
+    Job { ..model.done(2, 0, [0, 0]), place: :gone("di", "pc") },
+    Job { ..model.done(9, 0, [1, 1]), place: :gone("Ann", "old dell") },
+    model.planned(10, 1, [2, 0]),
+  ]
+}
+
+test "says what's wrong with a saved line's number or names" {
+  setup = "System = Linux, Reader = NVDA"
+  number = each("0", "-1", "+1", "1.5", "1st", "Ann")
+  expect mistake_on_line_3("done {number} Ann / PC: {setup}")
+    == "3: expected a setup's number, from 1 up, not \"{number}\""
+  expect mistake_on_line_3("planned 2 Ann / PC: {setup}\ndone 02 Bo / Mac: {setup}")
+    == "4: setup 2 is listed twice"
+  expect mistake_on_line_3(each("done", "done 1 Ann / PC"))
+    == "3: expected a colon, as in \"1 Ann / Laptop: System = Windows\""
+  expect mistake_on_line_3("done 1 Ann: {setup}")
+    == "3: expected a tester and a machine, as in \"1 Ann / Laptop\""
+  expect mistake_on_line_3("done 1 / PC: {setup}") == "3: the name of a tester is missing"
+}
+
+test "says what's wrong with a saved line's options" {
+  start = "planned 1 Ann / PC: System = Linux"
+  expect mistake_on_line_3(start) == "3: this setup needs an option of \"Reader\""
+  expect mistake_on_line_3("{start}, Reader = JAWS")
+    == "3: \"Reader\" has no option \"JAWS\", only NVDA, VoiceOver"
+  expect mistake_on_line_3("{start}, Reader = NVDA, System = Linux")
+    == "3: \"System\" is named twice, but a setup has only one of its options"
+  expect mistake_on_line_3("{start}, Reader = NVDA,")
+    == "3: expected \"SETTING = OPTION\", not \"\""
+  expect mistake_on_line_3("{start}, Reader {each("!= NVDA", "= NVDA | NVDA")}")
+    == "3: a saved setup has one option of each setting, so it can't use | or !="
 }

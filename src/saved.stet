@@ -1,0 +1,78 @@
+// Reads the `done` and `planned` lines, once the rest of the file is known.
+part of parse
+
+// The jobs are in the order of their numbers.
+pub fn read_saved(team: Team, text: Str) -> List<Job> {
+  var saved = List<Job>(), numbers = Set<Number>()
+  for line in split_lines(text) {
+    if line.keyword is not (:done | :planned) { continue }
+    job = read_job(team, line) catch problem {
+      fail Mistake { line_number: line.number, message: problem.message }
+    }
+
+    if not numbers.add(job.number) {
+      fail Mistake { line_number: line.number, message: "setup {job.number} is listed twice" }
+    }
+
+    saved.push(job)
+  }
+
+  saved.sort_with((a, b) => a.is_before(b))
+  saved
+}
+
+// Reads "3 Ann / Laptop: System = Windows, Zoom = 200%".
+fn read_job(team: Team, line: Line) -> Job {
+  (heading, some(listed)) = line.rest.cut(':')
+    else fail Problem { message: "expected a colon, as in \"1 Ann / Laptop: System = Windows\"" }
+
+  digits = first_word(heading)
+  Job {
+    number: read_number(digits),
+    is_done: line.keyword == :done,
+    place: read_place(team, heading[digits.size..]),
+    setup: read_setup(team.settings, listed),
+  }
+}
+
+fn read_number(digits: Str) -> Number {
+  if big.Nat.parse_decimal(digits, digits.size) is some(number) and not number.is_zero() {
+    return number.to_integer()
+  }
+
+  fail Problem { message: "expected a setup's number, from 1 up, not \"{digits}\"" }
+}
+
+// Reads "Ann / Laptop". Neither of them has to be listed.
+fn read_place(team: Team, text: Str) -> Place {
+  (written_tester, some(written_name)) = text.cut('/')
+    else fail Problem { message: "expected a tester and a machine, as in \"1 Ann / Laptop\"" }
+
+  tester_name = read_name(written_tester, "a tester")
+  name = read_name(written_name, "a machine")
+  tester = find_name(team.testers, tester_name) else return :gone(tester_name, name)
+  machine = team.machines.find_where(
+    each => each.tester == tester and is_same_name(each.name, name)
+  ) else return :gone(team.testers[tester], name)
+
+  :listed(machine)
+}
+
+fn read_setup(settings: [Setting], text: Str) -> Setup {
+  if text.contains("|") or text.contains("!=") {
+    fail Problem {
+      message: "a saved setup has one option of each setting, so it can't use | or !=",
+    }
+  }
+
+  pattern = read_pattern(settings, text)
+  var setup = List<Int>()
+  for at, setting in settings {
+    condition = pattern.first_where(each => each.setting == at)
+      else fail Problem { message: "this setup needs an option of \"{setting.name}\"" }
+
+    setup.push(condition.options[0])
+  }
+
+  setup
+}
