@@ -2,6 +2,7 @@
 // parser's code.
 import random
 import unicode
+import ./jobs { Job }
 import ./team { Condition, Minutes, Team }
 
 // `team` is what the text means.
@@ -51,6 +52,30 @@ pub fn write(plain_team: Team, seed: Int) -> File {
   }
 
   File { text: text + pick(["", "\n"], edit rng), team }
+}
+
+// Lines to add to the end of the team's file, in any order.
+pub fn write_round(team: Team, saved: [Job], seed: Int) -> Text {
+  var rng = random.stream(seed, 8)
+  var lines = saved.map(job => "\n{saved_line(team, job, edit rng)}")
+  rng.shuffle(edit lines)
+  lines.join("")
+}
+
+fn saved_line(team: Team, job: Job, edit rng: random.Rng) -> Text {
+  names = match job.place {
+    :listed(at) => {
+      machine = team.machines[at]
+      "{respelled(team.testers[machine.tester], edit rng)}/{respelled(machine.name, edit rng)}"
+    }
+    :gone(tester, machine) => "{spaced(tester, edit rng)}/{spaced(machine, edit rng)}"
+  }
+
+  var conditions =
+    List.filled_by(job.setup.size, at => condition_text(team, at, "=", [job.setup[at]], edit rng))
+  rng.shuffle(edit conditions)
+  rest = "{job.number}{space(edit rng)}{names}:{conditions.join(",")}"
+  line(if job.is_done { "done" } else { "planned" }, rest, edit rng)
 }
 
 // Different settings may have options of the same name, and different testers machines.

@@ -156,7 +156,8 @@ test "a reader that goes away ends the tool with 141" with scenarios {
 }
 
 test "a damaged file gives a plan or a message, and never a crash" (position: u16, new_byte: u8?) {
-  var input = copy "testing 5 min # a comment\n{small_team} | macOS, Reader != NVDA".bytes
+  round = "done 1 Bo / Mac: System = macOS, Reader = Narrator\nplanned 2 Ann / PC: Reader = NVDA, System = Windows"
+  var input = copy "testing 5 min # a comment\n{small_team} | macOS, Reader != NVDA\n{round}".bytes
   index = Int(position) % input.size
   if new_byte is some(byte) { input[index] = byte } else { input.truncate(index) }
   output = output_for(input, :whole_plan) catch Mistake(_) { return }
@@ -450,4 +451,29 @@ test "new setups are numbered above a number of any size" {
     each(("9223372036854775807", "9223372036854775808"), ("9".repeat(40), "1{"0".repeat(40)}"))
   line = "done {highest} Ann / PC: A = a, B = x\n"
   expect output_for(team + line, :saved_lines) == "{line}planned {next} Ann / PC: A = a, B = y\n"
+}
+
+fn without_dropped(plan: Str) -> Text {
+  plan.split('\n').filter(line => not line.starts_with("Dropped setup ")).join("\n")
+}
+
+test "a saved plan stays the same, whichever setups are then marked done" (seed: Int) {
+  drawn_file.File { text, team } = drawn_file.write(model.demanding_team(seed), seed)
+  before = text + drawn_file.write_round(team, model.random_round(team, seed), seed)
+  saved = output_for(before, :saved_lines)
+  expect output_for("{text}\n{saved}", :whole_plan)
+    == without_dropped(output_for(before, :whole_plan))
+
+  var rng = random.stream(seed, 9)
+  marked = saved.lines()
+    .map(line => {
+      if line.strip_prefix("planned") is some(rest) and rng.chance(0.5) {
+        "done{rest}\n"
+      } else {
+        "{line}\n"
+      }
+    })
+    .join("")
+
+  expect output_for("{text}\n{marked}", :saved_lines) == marked
 }

@@ -52,6 +52,13 @@ test "a team that's written out in any way is read back the same" (seed: Int) {
   expect read_team(file.text) == file.team
 }
 
+test "a round that's written out in any way is read back the same" (seed: Int) {
+  drawn_file.File { text, team } = drawn_file.write(model.demanding_team(seed), seed)
+  saved = model.random_round(team, seed)
+  whole = text + drawn_file.write_round(team, saved, seed)
+  expect read_team(whole) == team and read_saved(team, whole) == saved
+}
+
 // Besides LF, Unicode says that these end a line, though editors differ on which to show that way.
 const other_breaks: List<Text> = ["\r", "\u{b}", "\u{c}", "\u{85}", "\u{2028}", "\u{2029}"]
 

@@ -1,23 +1,33 @@
 // Reads the list of setups from a printed plan, and works out from the model what all the rest of
 // it has to say.
+import big
 import ./drawn_file
 import ./model
 import ./parse
 
 test "all of a drawn file's printed plan agrees with the model" (seed: Int) {
+  expect_true_plan(drawn_file.write(model.demanding_team(seed), seed), [])
+}
+
+test "so does the plan of a file that has a saved round" (seed: Int) {
   drawn_file.File { text, team } = drawn_file.write(model.demanding_team(seed), seed)
+  saved = model.random_round(team, seed)
+  expect_true_plan(
+    drawn_file.File { text: text + drawn_file.write_round(team, saved, seed), team },
+    saved,
+  )
+}
+
+fn expect_true_plan(file: drawn_file.File, saved: [Job]) {
+  drawn_file.File { text, team } = file
   read = parse.read_team(text)
-  printed = rows_of(whole_plan(read, plan.make_plan(read, [])))
+  printed = rows_of(whole_plan(read, plan.make_plan(read, parse.read_saved(read, text))))
 
   jobs = listed_jobs(team, printed)
-  setups = jobs.map(job => job.setup)
-  model.expect_good_cover(team, setups)
-  expect jobs.all(job => model.fits(job.setup, team.machines[model.machine_of(job)].runs))
-  expect jobs.map(job => team.machines[model.machine_of(job)].tester).is_sorted()
-
-  var expected = expected_summary(team, setups) + expected_list(team, jobs)
+  dropped = model.expect_good_round(team, saved, jobs)
+  var expected = expected_summary(team, jobs, dropped) + expected_list(team, jobs)
   for tester in 0..team.testers.size { expected.append(expected_worksheet(team, jobs, tester)) }
-  expect printed == expected + expected_coverage(team, setups)
+  expect printed == expected + expected_coverage(team, jobs)
 }
 
 test "done setups are counted, marked and saved, even if their machine is gone" {
@@ -69,7 +79,12 @@ fn listed_jobs(team: Team, printed: [Row]) -> List<Job> {
       team.settings[at].options.find(row[3 + at]) else panic("no option {row[3 + at]}")
     })
 
-    jobs.push(model.planned(jobs.size + 1, machine else panic("no machine {row[2]}"), setup))
+    jobs.push(Job {
+      number: big.Integer.parse_decimal(row[0]) else panic("no number {row[0]}"),
+      is_done: row.get(3 + setup.size) is some(marks) and marks.starts_with("(done"),
+      place: if machine is some(at) { :listed(at) } else { :gone(row[1], row[2]) },
+      setup,
+    })
   }
 
   jobs
@@ -79,7 +94,8 @@ fn counted(count: Int, noun: Str) -> Text {
   if count == 1 { "1 {noun}" } else { "{count} {noun}s" }
 }
 
-fn expected_summary(team: Team, setups: [List<Int>]) -> List<Row> {
+fn expected_summary(team: Team, jobs: [Job], dropped: [Text]) -> List<Row> {
+  setups = jobs.map(job => job.setup)
   all = model.pairs_in(model.all_workable(Team { ..team, forbidden: [] })).size
   workable = model.pairs_in(model.all_workable(team)).size
   covered = model.pairs_in(setups).size
@@ -91,8 +107,16 @@ fn expected_summary(team: Team, setups: [List<Int>]) -> List<Row> {
     ["{workable - covered} left uncovered, because no tester's machine can run them"],
   ]
 
-  // An option should be missing from the plan only if it can't be tested.
-  testable = model.all_testable(team)
+  done = model.done_setups(team, jobs)
+  if not done.is_empty() {
+    tested = model.pairs_in(done).size
+    rows.push(["Setups done: {done.size} of {jobs.size}. Pairs tested: {tested} of {covered}."])
+  }
+
+  for line in dropped { rows.push([line]) }
+
+  // An option should be missing from the plan only if it hasn't been tested and can't be.
+  testable = done + model.all_testable(team)
   for at, setting in team.settings {
     for option, name in setting.options {
       if testable.all(setup => setup[at] != option) {
@@ -108,15 +132,28 @@ fn expected_list(team: Team, jobs: [Job]) -> List<Row> {
   var rows: List<Row> = [["# Setups"], ["Setup", "Tester", "Machine"]]
   rows[1].append(team.settings.map(setting => setting.name))
   var unmet = copy team.required
-  for at, job in jobs {
-    machine = team.machines[model.machine_of(job)]
-    var row: Row = ["{at + 1}", team.testers[machine.tester], machine.name]
+  for job in jobs {
+    var row: Row = match job.place {
+      :listed(at) => [
+        "{job.number}",
+        team.testers[team.machines[at].tester],
+        team.machines[at].name,
+      ]
+      :gone(tester, machine) => ["{job.number}", tester, machine]
+    }
+
     for index, option in job.setup { row.push(team.settings[index].options[option]) }
 
     // A setup is marked just if it meets a line that none above it did.
     unmet_before = unmet.size
     unmet.retain(required => not model.fits(job.setup, required.pattern))
-    if unmet.size < unmet_before { row.push("(required)") }
+    match (job.is_done, unmet.size < unmet_before) {
+      (true, true) => row.push("(done, required)")
+      (true, false) => row.push("(done)")
+      (false, true) => row.push("(required)")
+      (false, false) => {}
+    }
+
     rows.push(row)
   }
 
@@ -126,7 +163,12 @@ fn expected_list(team: Team, jobs: [Job]) -> List<Row> {
 // This follows the tester through the plan, and remembers what's on each of their machines.
 fn expected_worksheet(team: Team, jobs: [Job], tester: Size) -> List<Row> {
   var installed = Map<Int, List<Int>>(), steps = List<Row>(), count = 0, reconfiguring = 0
-  for at, job in jobs {
+  for job in jobs {
+    if job.is_done and job.place is :listed(machine) { installed[machine] = job.setup }
+  }
+
+  for job in jobs {
+    if job.is_done { continue }
     machine = team.machines[model.machine_of(job)]
     if machine.tester != tester { continue }
     var options = List<Row>(), minutes = 0
@@ -147,7 +189,7 @@ fn expected_worksheet(team: Team, jobs: [Job], tester: Size) -> List<Row> {
       ""
     }
 
-    steps.push(["[ ] Setup {at + 1} on {machine.name}{changes}"])
+    steps.push(["[ ] Setup {job.number} on {machine.name}{changes}"])
     steps.append(options)
     steps.push(["Notes:"])
     installed[model.machine_of(job)] = job.setup
@@ -175,7 +217,7 @@ fn hours(minutes: Int) -> Text {
   }
 }
 
-fn expected_coverage(team: Team, setups: [List<Int>]) -> List<Row> {
+fn expected_coverage(team: Team, jobs: [Job]) -> List<Row> {
   workable = model.pairs_in(model.all_workable(team))
   var rows: List<Row> = [["# Coverage"]]
   for a, first in team.settings {
@@ -184,7 +226,7 @@ fn expected_coverage(team: Team, setups: [List<Int>]) -> List<Row> {
       rows.push([first.name, second.name, "Where"])
       for x, left in first.options {
         for y, right in second.options {
-          rows.push([left, right, expected_status(setups, workable, (a, x, b, y))])
+          rows.push([left, right, expected_status(jobs, workable, (a, x, b, y))])
         }
       }
     }
@@ -194,14 +236,14 @@ fn expected_coverage(team: Team, setups: [List<Int>]) -> List<Row> {
 }
 
 fn expected_status(
-  setups: [List<Int>],
+  jobs: [Job],
   workable: Set<(Int, Int, Int, Int)>,
   pair: (Int, Int, Int, Int),
 ) -> Text {
   (a, x, b, y) = pair
   var numbers = List<Text>()
-  for at, setup in setups {
-    if setup[a] == x and setup[b] == y { numbers.push("{at + 1}") }
+  for job in jobs {
+    if job.setup[a] == x and job.setup[b] == y { numbers.push("{job.number}") }
   }
 
   match numbers.size {
