@@ -477,3 +477,16 @@ test "a saved plan stays the same, whichever setups are then marked done" (seed:
 
   expect output_for("{text}\n{marked}", :saved_lines) == marked
 }
+
+test "a name with a lone # is saved so that it doesn't start a comment" {
+  name = each("#", "# a", "a #", "# #", "C#")
+  team = each(
+    "setting A:{name},a\nsetting B:{name},a\nmachine Ann/{name}: A != a\nmachine Ann / PC\n",
+    "setting {name.trim_prefix("# ")}: a, b\nsetting B: a\nmachine {name.trim_prefix("# ")}/{name}: B = a\n",
+  )
+
+  saved = output_for(team, :saved_lines)
+  expect output_for(team + saved, :whole_plan) == output_for(team, :whole_plan)
+  done = saved.replace("planned", "done")
+  expect output_for(team + done.replace("\n", "  # a bug was filed\n"), :saved_lines) == done
+}

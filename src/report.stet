@@ -27,10 +27,20 @@ fn saved_line(team: Team, job: Job) -> Text {
   keyword = if job.is_done { "done" } else { "planned" }
   (tester, machine) = job.names(team)
   options = List.filled_by(team.settings.size, at => {
-    "{team.settings[at].name} = {team.settings[at].options[job.setup[at]]}"
+    joined(team.settings[at].name, "=", team.settings[at].options[job.setup[at]])
   })
 
-  "{keyword} {job.number} {tester} / {machine}: {options.join(", ")}"
+  line = "{keyword} {job.number} {joined(tester, "/", machine)}: {options.join(", ")}"
+
+  // Without the comma, the end of the last option would be read as a comment.
+  if line.ends_with(" #") { "{line}," } else { line }
+}
+
+// The sign has a space on each side, unless that would make a name's # start a comment.
+fn joined(left: Str, sign: Str, right: Str) -> Text {
+  before = if left == "#" or left.ends_with(" #") { "" } else { " " }
+  after = if right.starts_with("# ") { "" } else { " " }
+  "{left}{before}{sign}{after}{right}"
 }
 
 fn summary(team: Team, plan: Plan) -> Text {

@@ -31,7 +31,7 @@ fn read_job(team: Team, line: Line) -> Job {
     number: read_number(digits),
     is_done: line.keyword == :done,
     place: read_place(team, heading[digits.size..]),
-    setup: read_setup(team.settings, listed),
+    setup: read_setup(team.settings, without_last_comma(listed)),
   }
 }
 
@@ -56,6 +56,12 @@ fn read_place(team: Team, text: Str) -> Place {
   ) else return :gone(team.testers[tester], name)
 
   :listed(machine)
+}
+
+// A lone # at the end of a line would be a comment, so an option that ends in one needs a comma.
+fn without_last_comma(listed: Str) -> Str {
+  rest = listed.trim_suffix(",")
+  if tidy_name(rest).ends_with(" #") { rest } else { listed }
 }
 
 fn read_setup(settings: [Setting], text: Str) -> Setup {
