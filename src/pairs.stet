@@ -80,3 +80,29 @@ fn pairs_between(settings: [Setting], first: Size, second: Size) -> List<Pair> {
 
   pairs
 }
+
+pub fn pairs_of(settings: [Setting], setup: [Int]) -> List<Pair> {
+  require setup.size == settings.size
+  require every at, setting in settings { 0 <= setup[at] < setting.options.size }
+  claim every pair: Pair {
+    result.has(pair) == (is_pair(settings, pair) and has_pair(setup, pair))
+  }
+
+  var pairs = List<Pair>()
+  for first in 0..setup.size {
+    for second in first + 1..setup.size {
+      invariant every pair: Pair {
+        is_done = pair.first.setting < first
+          or (pair.first.setting == first and pair.second.setting < second)
+        pairs.has(pair) == (is_pair(settings, pair) and has_pair(setup, pair) and is_done)
+      }
+
+      pairs.push(Pair {
+        first: Choice { setting: first, option: setup[first] },
+        second: Choice { setting: second, option: setup[second] },
+      })
+    }
+  }
+
+  pairs
+}

@@ -3,8 +3,8 @@ import ./cover { can_be_tested, is_met, is_true_refusal }
 import ./coverage { Entry, is_covered, is_true_account }
 import ./jobs { Job, can_run, is_in_order, setups_in }
 import ./pairs { Pair, has_pair, is_pair }
-import ./round { Drop, usable_setups }
-import ./setups { Setup, is_forbidden, is_testable, is_workable, matches, meets_all }
+import ./round { Drop, are_true_drops, goes_on_from, usable_setups }
+import ./setups { Setup, is_testable, is_workable, matches, meets_all }
 import ./share
 import ./solver
 import ./team { Condition, Team }
@@ -67,7 +67,11 @@ pub fn make_plan(team: Team, saved: [Job]) -> Plan {
     is_true_account(team, setups_in(result.jobs), result.entries)
   }
 
-  claim if succeeds { is_good(team, result.jobs) }
+  claim if succeeds {
+    is_good(team, result.jobs) and goes_on_from(team, saved, result.jobs)
+  }
+
+  claim if succeeds { are_true_drops(team, saved, result.jobs, result.dropped) }
 
   usable = round.usable(team, saved)
   new_setups = cover.choose_setups(team, usable.map(job => job.setup))
@@ -79,7 +83,8 @@ pub fn make_plan(team: Team, saved: [Job]) -> Plan {
 fn checked_plan(team: Team, saved: [Job], jobs: List<Job>) -> Plan? {
   claim if result is some(plan) { is_true_account(team, setups_in(plan.jobs), plan.entries) }
   claim if result is some(plan) { plan.jobs == jobs }
-  claim (result is not none) == is_good(team, jobs)
+  claim if result is some(plan) { are_true_drops(team, saved, jobs, plan.dropped) }
+  claim (result is not none) == (is_good(team, jobs) and goes_on_from(team, saved, jobs))
 
   if not check_order(jobs) or not jobs.all(job => check_job(team, job)) { return none }
   setups = jobs.map(job => job.setup)
@@ -87,11 +92,9 @@ fn checked_plan(team: Team, saved: [Job], jobs: List<Job>) -> Plan? {
   passes = check_required(team, setups)
     and check_needed(team, jobs, entries)
     and entries.all(entry => entry.status is not :uncovered or check_untestable(team, entry.pair))
-  if passes {
-    Plan { jobs, entries, dropped: round.dropped(team, saved, jobs) }
-  } else {
-    none
-  }
+    and round.check_changes(team, saved, jobs)
+  if not passes { return none }
+  Plan { dropped: round.dropped(team, saved, jobs), jobs, entries }
 }
 
 fn check_order(jobs: [Job]) -> Bool {

@@ -1,4 +1,4 @@
-import ./model
+import ./model { done, planned }
 import ./parse
 
 test "every team gets a good plan, and always the same one" (seed: Int) {
@@ -20,9 +20,8 @@ test "every saved job is kept or dropped as the model says" (seed: Int) {
     == model.expect_good_round(team, saved, plan.jobs)
 }
 
-// Each job is written as its machine, and then its options.
-fn passes(rules: Str, jobs: [[Int; 4]]) -> Bool {
-  team = parse.read_team("""
+fn team_with(rules: Str) -> Team {
+  parse.read_team("""
     setting A: 0, 1
     setting B: 0, 1
     setting C: 0, 1
@@ -30,9 +29,12 @@ fn passes(rules: Str, jobs: [[Int; 4]]) -> Bool {
     machine Bo / PC: A = 1
     {rules}
     """)
+}
 
-  numbered = List.filled_by(jobs.size, at => model.planned(at + 1, jobs[at][0], jobs[at][1..]))
-  checked_plan(team, [], numbered) is not none
+// Each job is written as its machine, and then its options.
+fn passes(rules: Str, jobs: [[Int; 4]]) -> Bool {
+  numbered = List.filled_by(jobs.size, at => planned(at + 1, jobs[at][0], jobs[at][1..]))
+  checked_plan(team_with(rules), [], numbered) is not none
 }
 
 test "the checks refuse a plan that breaks any one rule" {
@@ -51,4 +53,24 @@ test "the checks refuse a plan that breaks any one rule" {
   expect not passes("require A = 1, B = 1", good + [extra])
   expect passes("require A = 1, B = 1, C = 1", good + [extra])
   expect not passes("require A = 1, B = 1, C = 1", good + [extra, extra])
+}
+
+fn may_follow(saved: [Job], jobs: [Job]) -> Bool {
+  checked_plan(team_with(""), saved, jobs) is not none
+}
+
+test "the checks refuse a plan that doesn't go on from the saved round" {
+  saved = [done(1, 0, [0, 0, 0]), planned(2, 0, [0, 1, 1]), planned(4, 1, [1, 0, 1])]
+  last = planned(5, 1, [1, 1, 0])
+  expect may_follow(saved, saved + [last])
+
+  expect not may_follow(saved, [last] + saved)                                 // It's out of order.
+  expect not may_follow(saved, saved + [Job { ..last, is_done: true }])        // Nobody did this.
+  expect not may_follow(saved, saved[..2] + [planned(4, 0, [1, 0, 1]), last])  // 4 has moved.
+  expect not may_follow(saved, saved[..2] + [last, planned(6, 1, [1, 0, 1])])  // 4 is now 6.
+
+  // A spare planned job may be dropped, but its number isn't free, and a done one has to stay.
+  expect may_follow(saved + [planned(5, 0, [0, 0, 0])], saved + [planned(6, 1, [1, 1, 0])])
+  expect not may_follow(saved + [planned(5, 0, [0, 0, 0])], saved + [last])
+  expect not may_follow(saved + [done(5, 0, [0, 0, 0])], saved + [planned(6, 1, [1, 1, 0])])
 }
