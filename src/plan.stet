@@ -1,9 +1,11 @@
 // Makes the plan. The searches only propose one, and the checks here decide whether it's printed.
+part steady
+
 import ./cover { can_be_tested, is_met, is_true_refusal }
 import ./coverage { Entry, is_covered, is_true_account }
 import ./jobs { Job, can_run, is_in_order, setups_in }
 import ./pairs { Pair, has_pair, is_pair }
-import ./round { Drop, are_true_drops, goes_on_from, usable_setups }
+import ./round { Drop, adds_to, are_true_drops, goes_on_from, usable_setups }
 import ./setups { Setup, is_testable, is_workable, matches, meets_all }
 import ./share
 import ./solver
@@ -73,11 +75,38 @@ pub fn make_plan(team: Team, saved: [Job]) -> Plan {
 
   claim if succeeds { are_true_drops(team, saved, result.jobs, result.dropped) }
 
+  // A plan that has been saved comes back as it was.
+  claim if is_good(team, saved) {
+    succeeds and result.jobs == saved and result.dropped.is_empty()
+  }
+
   usable = round.usable(team, saved)
   new_setups = cover.choose_setups(team, usable.map(job => job.setup))
   kept = round.without_spares(team, usable, new_setups)
   jobs = kept + share.share_out(team, kept, new_setups, round.highest_number(saved))
-  checked_plan(team, saved, jobs) else panic("the search proposed a plan that breaks a rule")
+  plan = checked_plan(team, saved, jobs) else panic("the search proposed a plan that breaks a rule")
+  proof required_are_possible(team, saved, plan.jobs)
+  prove if is_good(team, saved) { plan.jobs == saved } by {
+    a_good_round_needs_no_change(team, saved, plan.jobs)
+  }
+
+  plan
+}
+
+// The job that meets a `require` line is either a usable saved one, or one that can be tested.
+proof fn required_are_possible(team: Team, saved: [Job], jobs: [Job]) {
+  require is_good(team, jobs), goes_on_from(team, saved, jobs)
+  claim every required in team.required {
+    is_met(usable_setups(team, saved), required) or can_be_tested(team, required.pattern)
+  }
+
+  prove every job in jobs {
+    if job.is_done {
+      usable_setups(team, saved).has(job.setup)
+    } else {
+      is_testable(team, job.setup)
+    }
+  }
 }
 
 fn checked_plan(team: Team, saved: [Job], jobs: List<Job>) -> Plan? {

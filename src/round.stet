@@ -29,7 +29,7 @@ pub spec fn usable_setups(team: Team, saved: [Job]) -> [Setup] {
 }
 
 // The setup meets a `require` line or has a pair that none of the others does.
-spec fn adds_to(team: Team, others: [Setup], setup: [Int]) -> Bool {
+pub spec fn adds_to(team: Team, others: [Setup], setup: [Int]) -> Bool {
   (any required in team.required {
     meets_all(setup, required.pattern) and not is_met(others, required)
   })

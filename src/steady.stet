@@ -1,0 +1,45 @@
+// Once a plan is saved, planning again leaves it as it is, however much of it is done by then.
+part of plan
+
+// They're the same jobs, except that some planned ones may now be done.
+spec fn is_progress(before: [Job], after: [Job]) -> Bool {
+  before.size == after.size and every at, job in before {
+    after[at] == job or after[at] == Job { ..job, is_done: true }
+  }
+}
+
+// `make_plan` returns only good jobs, and leaves good saved ones alone. This joins the two.
+pub proof fn marking_done_keeps_a_plan_good(team: Team, jobs: [Job], saved: [Job]) {
+  require is_good(team, jobs), is_progress(jobs, saved)
+  claim is_good(team, saved)
+
+  prove setups_in(saved) == setups_in(jobs)
+}
+
+proof fn a_good_round_needs_no_change(team: Team, saved: [Job], jobs: [Job]) {
+  require is_good(team, saved), is_good(team, jobs), goes_on_from(team, saved, jobs)
+  claim jobs == saved
+
+  prove usable_setups(team, saved) == setups_in(saved)
+  prove every job in jobs { saved.has(job) } by { nothing_is_added(team, saved, job) }
+  prove every at in 0..saved.size { jobs.has(saved[at]) } by {
+    nothing_is_dropped(team, saved, jobs, at)
+  }
+
+  same_members_sorted(jobs, saved, (a, b) => a.number.value() < b.number.value())
+}
+
+proof fn nothing_is_added(team: Team, saved: [Job], job: Job) {
+  require is_good(team, saved), is_allowed(team, job)
+  claim job.is_done or not adds_to(team, setups_in(saved), job.setup)
+
+  prove job.is_done or is_testable(team, job.setup)
+}
+
+proof fn nothing_is_dropped(team: Team, saved: [Job], jobs: [Job], at: Int) {
+  require 0 <= at < saved.size
+  require every job in jobs { saved.has(job) }
+  claim if is_needed(team, setups_in(saved), at) and not jobs.has(saved[at]) {
+    adds_to(team, setups_in(jobs), saved[at].setup)
+  }
+}
