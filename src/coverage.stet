@@ -21,7 +21,7 @@ pub spec fn is_covered(setups: [Setup], pair: Pair) -> Bool {
   any setup in setups { has_pair(setup, pair) }
 }
 
-spec fn is_right(team: Team, setups: [Setup], entry: Entry) -> Bool {
+pub spec fn is_right(team: Team, setups: [Setup], entry: Entry) -> Bool {
   is_held = is_covered(setups, entry.pair)
   match entry.status {
     :covered(positions) => is_held and is_increasing(positions) and every at: Int {

@@ -45,3 +45,21 @@ pub fn Job.is_before(self, other: Job) -> Bool {
 
   @number.compare(other.number) < 0
 }
+
+pub fn by_number(take jobs: List<Job>) -> List<Job> {
+  proved require jobs.all_distinct(job => job.number)
+  claim is_in_order(result) and is_permutation(result, old jobs)
+
+  spec unsorted = jobs
+  jobs.sort_with((a, b) => a.is_before(b))
+  proof permutation_distinct(jobs, unsorted, job => job.number)
+  prove every a in jobs {
+    every b in jobs {
+      (a.number == b.number) == (a.number.value() == b.number.value())
+    }
+  } by {
+    a.number.equals_by_value(b.number)
+  }
+
+  jobs
+}

@@ -71,6 +71,67 @@ spec fn is_machine_of(settings: [Setting], testers: [Text], text: Str, machine: 
     }
 }
 
+// It's the machine that "Ann / Laptop" names, and is gone only if no listed machine has those
+// names.
+spec fn is_place_of(team: Team, text: Str, place: Place) -> Bool {
+  opaque
+  (written_tester, some(written_name)) = text.cut('/') else return false
+  (tester_name, name) = (tidy_name(written_tester), tidy_name(written_name))
+  tester = find_name(team.testers, tester_name)
+  match place {
+    :listed(at) => team.machines.get(at) is some(machine)
+      and machine.tester == tester
+      and is_same_name(machine.name, name)
+    :gone(shown_tester, shown_name) => shown_name == name
+      and (if tester is some(at) {
+        shown_tester == team.testers[at]
+      } else {
+        shown_tester == tester_name
+      })
+      and every machine in team.machines {
+        not (machine.tester == tester and is_same_name(machine.name, name))
+      }
+  }
+}
+
+// For every setting, the text has a condition, and the setup meets it.
+spec fn is_setup_of(settings: [Setting], text: Str, setup: [Int]) -> Bool {
+  opaque
+  setup.size == settings.size and any pattern: Pattern {
+    is_pattern_of(settings, text, pattern) and every at in 0..setup.size {
+      any condition in pattern { condition.setting == at and meets(setup, condition) }
+    }
+  }
+}
+
+spec fn gives_job(team: Team, line: Line, job: Job) -> Bool {
+  opaque
+  (heading, some(listed)) = line.rest.cut(':') else return false
+  digits = first_word(heading)
+  line.keyword == (if job.is_done { Keyword.done } else { :planned })
+    and big.Nat.parse_decimal(digits, digits.size) is some(number)
+    and job.number.value() == number.value()
+    and number.value() >= 1
+    and is_place_of(team, heading[digits.size..], job.place)
+    and is_setup_of(team.settings, without_last_comma(listed), job.setup)
+}
+
+// No saved job is lost.
+spec fn has_every_job(team: Team, lines: [Line], saved: [Job]) -> Bool {
+  every line in lines {
+    if line.keyword is :done | :planned {
+      any job in saved { gives_job(team, line, job) }
+    }
+  }
+}
+
+// None is made up.
+spec fn has_only_jobs(team: Team, lines: [Line], saved: [Job]) -> Bool {
+  every job in saved {
+    any line in lines { gives_job(team, line, job) }
+  }
+}
+
 // Otherwise one person's setups could be split over two worksheets, and `--tester` would print one.
 spec fn are_distinct(testers: [Text]) -> Bool {
   every at, name in testers {

@@ -3,8 +3,8 @@ part meaning, saved
 
 import big
 import unicode
-import ./jobs { Job, Number, Place }
-import ./setups { Setup }
+import ./jobs { Job, Number, Place, by_number, is_in_order }
+import ./setups { Setup, meets }
 import ./team {
   Condition, Machine, Minutes, Mistake, Pattern, Requirement, Setting, Team, has_known_testers,
 }

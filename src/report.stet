@@ -1,8 +1,9 @@
 // Prints a plan as plain text. There are no drawn boxes, and each row of a table makes sense by
 // itself, so that it reads well with a screen reader.
 import unicode
-import ./coverage { Entry, Status }
-import ./jobs { Job, has_machines }
+import ./coverage { Entry, Status, is_right }
+import ./jobs { Job, has_machines, setups_in }
+import ./pairs { has_pair }
 import ./plan { Plan }
 import ./setups { matches, meets_all }
 import ./team { Team, has_known_testers }
@@ -77,6 +78,12 @@ fn summary(team: Team, plan: Plan) -> Text {
 }
 
 fn is_tested(jobs: [Job], entry: Entry) -> Bool {
+  claim every team: Team {
+    if is_right(team, setups_in(jobs), entry) {
+      result == any job in jobs { job.is_done and has_pair(job.setup, entry.pair) }
+    }
+  }
+
   entry.status is :covered(positions) and positions.any(at => jobs[at].is_done)
 }
 

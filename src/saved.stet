@@ -1,10 +1,21 @@
 // Reads the `done` and `planned` lines, once the rest of the file is known.
 part of parse
 
-// The jobs are in the order of their numbers.
 pub fn read_saved(team: Team, text: Str) -> List<Job> {
+  claim if succeeds { is_in_order(result) }
+  claim if succeeds {
+    split_lines(text) returns lines
+      and has_every_job(team, lines, result)
+      and has_only_jobs(team, lines, result)
+  }
+
   var saved = List<Job>(), numbers = Set<Number>()
-  for line in split_lines(text) {
+  lines = split_lines(text)
+  for done, line in lines {
+    invariant has_every_job(team, lines[..done], saved) and has_only_jobs(team, lines, saved)
+    invariant every job in saved { numbers.has(job.number) }
+    invariant saved.all_distinct(job => job.number)
+
     if line.keyword is not (:done | :planned) { continue }
     job = read_job(team, line) catch problem {
       fail Mistake { line_number: line.number, message: problem.message }
@@ -17,12 +28,14 @@ pub fn read_saved(team: Team, text: Str) -> List<Job> {
     saved.push(job)
   }
 
-  saved.sort_with((a, b) => a.is_before(b))
-  saved
+  by_number(saved)
 }
 
 // Reads "3 Ann / Laptop: System = Windows, Zoom = 200%".
 fn read_job(team: Team, line: Line) -> Job {
+  proved require line.keyword is :done | :planned
+  claim if succeeds { gives_job(team, line, result) }
+
   (heading, some(listed)) = line.rest.cut(':')
     else fail Problem { message: "expected a colon, as in \"1 Ann / Laptop: System = Windows\"" }
 
@@ -45,6 +58,8 @@ fn read_number(digits: Str) -> Number {
 
 // Reads "Ann / Laptop". Neither of them has to be listed.
 fn read_place(team: Team, text: Str) -> Place {
+  claim if succeeds { is_place_of(team, text, result) }
+
   (written_tester, some(written_name)) = text.cut('/')
     else fail Problem { message: "expected a tester and a machine, as in \"1 Ann / Laptop\"" }
 
@@ -65,6 +80,8 @@ fn without_last_comma(listed: Str) -> Str {
 }
 
 fn read_setup(settings: [Setting], text: Str) -> Setup {
+  claim if succeeds { is_setup_of(settings, text, result) }
+
   if text.contains("|") or text.contains("!=") {
     fail Problem {
       message: "a saved setup has one option of each setting, so it can't use | or !=",
