@@ -8,6 +8,7 @@ Build it with `stet build`, which writes tmp/main. Then:
 
     tmp/main examples/team.txt               # the whole plan: 17 setups for 128 pairs
     tmp/main examples/team.txt --tester Bo   # just Bo's worksheet
+    tmp/main examples/team.txt --save        # just the lines that make the file remember the plan
 
 Give `-` to read standard input. It exits with 0 if it printed a plan, even one that leaves pairs
 uncovered, with 1 for a mistake in the file, 2 for a wrong command line or a file that can't be
@@ -37,10 +38,11 @@ read, and 3 if the plan couldn't be written. A closed pipe, as with `| head`, en
 | `forbid` | No setup may meet all of these conditions at once. |
 | `require` | Some setup has to have these options. Any setting that it leaves out is chosen for you. |
 | `machine` | A tester, one of their machines, and the conditions that its setups have to meet, if any. There has to be at least one. |
+| `done`, `planned` | A saved setup: its number, its tester and machine, and one option of every setting. See below. |
 
-In a condition, `|` means "or", and `!=` means "none of these". `require` takes neither. Lines can
-come in any order, and case doesn't matter in names. A comment is a line that starts with `#`, or
-whatever follows a `#` that has a space on each side.
+In a condition, `|` means "or", and `!=` means "none of these". `require`, `done` and `planned` take
+neither. Lines can come in any order, and case doesn't matter in names. A comment is a line that
+starts with `#`, or whatever follows a `#` that has a space on each side.
 
 ## Reading the plan
 
@@ -48,12 +50,58 @@ A pair is two options of different settings. Each one is:
 - **covered**, by the setups that the table names;
 - **impossible**, if no setup could have it and avoid the forbidden combinations. Above, that
   includes JAWS with Safari, though no single line says so; or
-- **left uncovered**, if it's workable but no machine can run it, like VoiceOver with Chrome above.
+- **left uncovered**, if it's workable, but no done setup has it and no machine can run it, like
+  VoiceOver with Chrome above.
 
 The list is short and the order is quick, but neither is sure to be the best possible. A file like
 the example takes well under a second, and 6 to 30 settings of 10 options take a few seconds. With
 thousands of rules that can be half a minute, and hundreds that interlock like a logic puzzle can
 take minutes or more.
+
+## Keeping a round going
+
+Any edit can redraw the whole plan, unless the file remembers it. Say that team.txt has:
+
+    setting System (60 min): Windows, macOS
+    setting Zoom (2 min): 100%, 200%
+    machine Ann / PC: System = Windows
+    machine Bo / Mac: System = macOS
+
+**Save.** Run `tmp/main team.txt --save`, and add what it prints to the file:
+
+    planned 1 Ann / PC: System = Windows, Zoom = 100%
+    planned 2 Ann / PC: System = Windows, Zoom = 200%
+    planned 3 Bo / Mac: System = macOS, Zoom = 100%
+    planned 4 Bo / Mac: System = macOS, Zoom = 200%
+
+**Mark work done.** When Ann has tested setup 1, change its `planned` to `done`. It leaves her
+worksheet, setup 2 starts from what it left on her PC, and the summary says:
+
+    Setups done: 1 of 4. Pairs tested: 1 of 4.
+
+**Add an option.** Make the zoom levels `100%, 200%, 400%`. The four setups stay as they are, and
+the plan gains two new ones for 400%.
+
+**Save again,** and put these lines in place of the old ones:
+
+    done 1 Ann / PC: System = Windows, Zoom = 100%
+    planned 2 Ann / PC: System = Windows, Zoom = 200%
+    planned 3 Bo / Mac: System = macOS, Zoom = 100%
+    planned 4 Bo / Mac: System = macOS, Zoom = 200%
+    planned 5 Ann / PC: System = Windows, Zoom = 400%
+    planned 6 Bo / Mac: System = macOS, Zoom = 400%
+
+A done setup covers its pairs and meets `require` lines, even if its tester or machine is no longer
+listed. A planned one keeps its number, machine and options. New ones are numbered from one above
+the file's highest number. A saved setup is only dropped for the first of these reasons that
+applies:
+1. **it's forbidden,** whether it's done or planned;
+2. **its machine can't run it,** or is gone, if it's planned; or
+3. **it adds nothing** to the other setups, if it's planned.
+
+The summary then has a line such as `Dropped setup 5: its machine can't run it.` Read it before you
+save again, since `--save` just leaves that setup out. It can't be used with `--tester`. If you add
+a setting, or remove or rename an option, bring the saved lines up to date too, or they're mistakes.
 
 ## How sure it is
 
@@ -61,35 +109,52 @@ take minutes or more.
 - **Reading.** Only blank lines and comments are skipped. Each `setting`, `forbid`, `require` and
   `machine` line becomes part of the team, none is made up, and no tester is listed twice. A setting
   has just its listed options. A condition has just those that are listed after `=`, or just the
-  others after `!=`. Telling where a comment starts and which keyword a line has, reading times,
-  deciding whether two spellings are one name, and refusing unusual line breaks and repeated
-  settings or options are only tested, as is that a good file is accepted.
+  others after `!=`. Each `done` or `planned` line becomes a saved setup with its number, machine
+  and options, none is made up, and no two share a number. Telling where a comment starts and which
+  keyword a line has, reading times, deciding whether two spellings are one name, and refusing
+  unusual line breaks and repeated settings or options, or `|` and `!=` where they aren't allowed,
+  are only tested, as is that a good file is accepted.
 - **Refusing.** Once it's read, a file is refused only for a `require` line that no allowed setup on
-  any machine can meet. The message has that line's number and the true reason.
+  any machine can meet, and no allowed done setup does. The message has that line's number and the
+  true reason.
 - **Coverage.** Every pair has exactly one entry in the coverage table. A covered pair's entry names
   just the setups that have it, once each. A pair is called impossible only if no allowed setup has
   it, and left uncovered only if an allowed setup has it and none in the plan does. Each of the
   three totals counts just the pairs of its kind.
-- **Worksheets.** Each setup is on exactly one, that of the tester whose machine it's on, and a
-  sheet that's printed alone has the same text. A step starts from the setup that was last on that
-  machine, and takes the sum of the times of the settings that differ. The totals add up the steps.
+- **Worksheets.** A done setup is on none. Any other is on exactly one, that of the tester whose
+  machine it's on, and a sheet that's printed alone has the same text. A step starts from that
+  machine's step before, or else from its last done setup in the list, and takes the sum of the
+  times of the settings that differ. The totals add up the steps.
 - **Marks.** A setup counts as "(required)" just if it's the first to meet some `require` line, and
-  an option is picked for a "No setup has" line just if no setup has it.
+  an option is picked for a "No setup has" line just if no setup has it. A pair counts as tested
+  just if a done setup has it.
 
 Those proofs stop at the numbers and lists that are to be printed. Turning them into text, including
-the "change from" notes, is only tested. So is handing each stage's result to the next.
+the "change from" notes and the lines that `--save` prints, is only tested. So is handing each
+stage's result to the next.
 
 **Checked on every run,** by code that's proved to refuse just these faults. If a check failed, the
 program would stop and print no plan.
-- No setup has a forbidden combination, and each is on a machine that can run it.
+- No setup has a forbidden combination, and each that isn't done is on a machine that can run it.
 - Every required setup is included.
-- Each setup is the only one that has some pair, or the only one that meets some `require` line.
+- Each setup that isn't done is the only one that has some pair, or the only one that meets some
+  `require` line.
 - No pair is left uncovered if some machine could run it.
+- Setups are listed by number, and no number is used twice.
+- A saved setup is in the plan unchanged, unless there's a reason to drop it. Any other setup is
+  planned, is numbered above all the saved ones, and adds something that they lack, not counting
+  those that are forbidden or can't be run.
+
+It's proved to follow from those checks that each saved setup is either kept or listed as dropped,
+with its true reason. It also follows that a plan's setups come back as they were if they're saved,
+whichever are marked done, with none added or dropped. That the printed lines read back as those
+setups is only tested.
 
 **Checked by the compiler:** making and printing the plan can't use a clock, a fresh random seed or
 anything else outside the file. So one build always gives the same plan for it.
 
 **Only tested,** beside the above: the command line and exit codes; that the search always passes
-those checks, and that nothing crashes; and that the list is short and the sharing good. Small
-random teams are written out as files, with awkward names, spacing and order. Each has to read back
+those checks, and that nothing crashes; which spare planned setup goes first; that new numbers
+follow on in worksheet order; and that the list is short and the sharing good. Small random teams
+and rounds are written out as files, with awkward names, spacing and order. Each has to read back
 the same, and every line of its printed plan is compared with what trying every setup gives.

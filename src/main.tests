@@ -490,3 +490,17 @@ test "a name with a lone # is saved so that it doesn't start a comment" {
   done = saved.replace("planned", "done")
   expect output_for(team + done.replace("\n", "  # a bug was filed\n"), :saved_lines) == done
 }
+
+const readme: [u8] = embed "../README.md"
+
+test "a round goes as README.md says" {
+  walk = (readme.utf8() else panic("not UTF-8")).split_text("## Keeping a round going").list()[1]
+  blocks = walk.split_text("\n\n").filter(block => block.starts_with("    "))
+  [team, first, progress, second] =
+    blocks.map(block => "{block.replace("    ", "")}\n") else panic("the walk has four examples")
+
+  expect output_for(team, :saved_lines) == first
+  marked = team + first.replace("planned 1", "done 1")
+  expect output_for(marked, :whole_plan).contains(progress)
+  expect output_for(marked.replace("100%, 200%", "100%, 200%, 400%"), :saved_lines) == second
+}
