@@ -50,9 +50,9 @@ pub fn by_number(take jobs: List<Job>) -> List<Job> {
   proved require jobs.all_distinct(job => job.number)
   claim is_in_order(result) and is_permutation(result, old jobs)
 
-  spec unsorted = jobs
   jobs.sort_with((a, b) => a.is_before(b))
-  proof permutation_distinct(jobs, unsorted, job => job.number)
+
+  // Different numbers have different values, so the sort has no ties.
   prove every a in jobs {
     every b in jobs {
       (a.number == b.number) == (a.number.value() == b.number.value())

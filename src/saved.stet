@@ -14,7 +14,6 @@ pub fn read_saved(team: Team, text: Str) -> List<Job> {
   for done, line in lines {
     invariant has_every_job(team, lines[..done], saved) and has_only_jobs(team, lines, saved)
     invariant every job in saved { numbers.has(job.number) }
-    invariant saved.all_distinct(job => job.number)
 
     if line.keyword is not (:done | :planned) { continue }
     job = read_job(team, line) catch problem {

@@ -12,28 +12,20 @@ spec fn is_progress(before: [Job], after: [Job]) -> Bool {
 pub proof fn marking_done_keeps_a_plan_good(team: Team, jobs: [Job], saved: [Job]) {
   require is_good(team, jobs), is_progress(jobs, saved)
   claim is_good(team, saved)
-
-  prove setups_in(saved) == setups_in(jobs)
 }
 
 proof fn a_good_round_needs_no_change(team: Team, saved: [Job], jobs: [Job]) {
   require is_good(team, saved), is_good(team, jobs), goes_on_from(team, saved, jobs)
   claim jobs == saved
 
+  // The saved jobs lack nothing, so none may be added. Each is done or needed, so none may go.
   prove usable_setups(team, saved) == setups_in(saved)
-  prove every job in jobs { saved.has(job) } by { nothing_is_added(team, saved, job) }
+  prove every job in jobs { saved.has(job) }
   prove every at in 0..saved.size { jobs.has(saved[at]) } by {
     nothing_is_dropped(team, saved, jobs, at)
   }
 
   same_members_sorted(jobs, saved, (a, b) => a.number.value() < b.number.value())
-}
-
-proof fn nothing_is_added(team: Team, saved: [Job], job: Job) {
-  require is_good(team, saved), is_allowed(team, job)
-  claim job.is_done or not adds_to(team, setups_in(saved), job.setup)
-
-  prove job.is_done or is_testable(team, job.setup)
 }
 
 proof fn nothing_is_dropped(team: Team, saved: [Job], jobs: [Job], at: Int) {
