@@ -1,20 +1,23 @@
 # Notes
 
 ## Open questions about the spec
-- **Should `--save` say which setups it drops?** It prints only the saved lines, as the ticket says,
-  so the "Dropped" lines are seen only in the whole plan, and only until the file is saved again.
-  The alternative is to print them on standard error too.
-- **How should a saved line end, if its last option ends in a lone `#`?** Written as in `require`,
-  `Key = Shift #` would read back as `Shift` and a comment. So `--save` puts a comma after it, and a
-  saved line may end with a comma only there. The alternative is to refuse such names.
+- **What if the required setups don't fit the limit?** The ticket would leave them out, but SPEC.md
+  says that they're always included. So a new setup stays if it's the only one that meets a
+  `require` line, and the plan then passes the limit. The alternative is to refuse the file.
+- **May a new setup take a planned one's place in a round that's full?** A plan that already fits
+  has to stay as it is today, even if it does that. So it may, but only if the plan then fits and
+  leaves no pair out. A plan that would change in that way once it was saved would break rule 10, so
+  it's changed at once, though the ticket speaks only of leaving setups out. The alternative is
+  simpler: a full round never changes, even if its plan without the limit would fit.
 
 ## Rules that must always hold
 1. No setup in the plan contains a forbidden combination, even one that's done.
 2. Every pair is counted exactly once, as covered, impossible or left uncovered, and the table names
    just the setups that really have it.
 3. A pair is only called impossible if no allowed setup has it, and is only left uncovered if no
-   done setup has it and no tester's machine can run it.
-4. Required setups are always included.
+   done setup has it and no tester's machine can run it, or because of the limit. It's put down to
+   the limit only if a tester's machine could run it and the plan has no room left.
+4. Required setups are always included, even past the limit.
 5. Any other setup that adds no coverage is removed, unless it's done. Spare new setups go first,
    and then spare planned ones, from the highest number down.
 6. Each setup that isn't done is on exactly one worksheet, on a machine of that tester's that can
@@ -26,6 +29,8 @@
    A dropped setup counts for nothing, but new ones are numbered above it.
 10. Saving a plan into its file gives the same plan again, apart from "Dropped" lines. Marking any
     of its setups done then adds, drops, moves and renumbers none.
+11. A plan passes its limit only if each new setup in it is the only one that meets some `require`
+    line. The limit is no reason to drop a saved setup, and doesn't change a plan that already fits.
 
 ## Other rules that a user would notice
 - A tester's time is their testing plus their reconfiguring, and the sharing looks for the least sum
@@ -44,6 +49,15 @@
   `Ann / old dell` if Ann is listed and that machine isn't. A tester who isn't listed has no sheet.
 - `--save` leaves out the space between a name's lone `#` and a `/` or `=`, or it would be a
   comment.
+- If a saved line's last option ends in a lone `#`, `--save` puts a comma after it. A saved line may
+  end with a comma only there.
+- A limit is written in digits, and may be of any size. A space comes before `setups` or `setup`,
+  which is in lower case, like `min`.
+- Of the new setups that lose equally few pairs, one that meets the fewest `require` lines is left
+  out. Required setups aren't merged or chosen again to fit the limit.
+- A planned setup isn't made spare by a new one that's left out, so its pairs never count as lost.
+- If there's a choice of spare planned setups, and only some choices let a plan that leaves no pair
+  out fit the limit, then the highest numbers go among those choices.
 - One setup may meet several `require` lines. If several meet one line, the lowest number is marked.
 - If the rules forbid every setup, the plan has none, and every pair is impossible.
 - Only one mistake in a file is reported. Those in `setting` lines come before those in rules, and
