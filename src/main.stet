@@ -30,20 +30,26 @@ const lost_output: u8 = 3
 
 data UnknownTester { message: Text }
 
+// The warnings are lines for standard error.
+data Output { text: Text, warnings: List<Text> = [] }
+
 // This can't reach a clock or a fresh random seed, so the same file always gives the same plan.
-fn output_for(input: [u8], wanted: Wanted) -> Text uses nothing {
+fn output_for(input: [u8], wanted: Wanted) -> Output uses nothing {
   text = input.utf8() else fail Mistake { line_number: none, message: "the file isn't UTF-8 text" }
   team = parse.read_team(text)
   saved = parse.read_saved(team, text)
   match wanted {
-    :whole_plan => report.whole_plan(team, plan.make_plan(team, saved))
-    :saved_lines => report.saved_lines(team, plan.make_plan(team, saved).jobs)
+    :whole_plan => Output { text: report.whole_plan(team, plan.make_plan(team, saved)) }
+    :saved_lines => {
+      made = plan.make_plan(team, saved)
+      Output { text: report.saved_lines(team, made.jobs), warnings: report.dropped_lines(made) }
+    }
     :worksheet(name) => {
       tester = parse.find_tester(team, name) else fail UnknownTester {
         message: "there's no tester called \"{name}\", only {team.testers.join(", ")}",
       }
 
-      worksheet.for_tester(team, plan.make_plan(team, saved).jobs, tester)
+      Output { text: worksheet.for_tester(team, plan.make_plan(team, saved).jobs, tester) }
     }
   }
 }
@@ -69,7 +75,10 @@ fn main() -> u8 {
     }
   }
 
-  io.with_stdout(add => add(output)) catch e {
+  // These come first, so that a closed pipe can't hide them.
+  for warning in output.warnings { io.print_error(warning) }
+
+  io.with_stdout(add => add(output.text)) catch e {
     return report_error(lost_output, "the output is incomplete: {e}")
   }
 

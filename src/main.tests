@@ -55,6 +55,8 @@ const small_plan = """
 
   """
 
+fn text_for(input: [u8], wanted: Wanted) -> Text { output_for(input, wanted).text }
+
 fn with_tool(scene: fn()) {
   scenarios.run(main, autostart: false, files: [("team.txt", small_team)], scene)
 }
@@ -78,7 +80,7 @@ test "--tester prints one worksheet" with scenarios {
 
 test "--tester takes a name that's copied from the file, whatever its spacing" {
   name = each("Ann  Lee", "Ann\u{a0}Lee")
-  expect output_for(small_team.replace("Ann", name), :worksheet(name))
+  expect text_for(small_team.replace("Ann", name), :worksheet(name))
     == small_worksheet.replace("Ann", "Ann Lee")
 }
 
@@ -88,14 +90,14 @@ test "worksheets that are printed one at a time are those of the whole plan" (se
   // A tester may give their name in any way that the file could.
   var rng = random.stream(seed, 5)
   sheets =
-    team.testers.map(name => output_for(text, :worksheet(drawn_file.respelled(name, edit rng))))
-  expect output_for(text, :whole_plan).contains("\n\n{sheets.join("\n")}\n# Coverage\n")
+    team.testers.map(name => text_for(text, :worksheet(drawn_file.respelled(name, edit rng))))
+  expect text_for(text, :whole_plan).contains("\n\n{sheets.join("\n")}\n# Coverage\n")
 }
 
 const example: [u8] = embed "../examples/team.txt"
 
 test "the example gives the plan that README.md says" {
-  expect output_for(example, :whole_plan).contains("\n17 setups for 128 pairs of options:\n")
+  expect text_for(example, :whole_plan).contains("\n17 setups for 128 pairs of options:\n")
 }
 
 test "a mistake in the file exits with 1, and prints no plan" with scenarios {
@@ -130,7 +132,7 @@ test "a file is refused just when a required setup can't be tested, and says why
     true_refusals.push(Mistake { line_number: required.line_number, message })
   }
 
-  _ = output_for(text, :whole_plan) catch Mistake(mistake) {
+  _ = text_for(text, :whole_plan) catch Mistake(mistake) {
     expect true_refusals.has(mistake)
     return
   }
@@ -160,7 +162,7 @@ test "a damaged file gives a plan or a message, and never a crash" (position: u1
   var input = copy "testing 5 min # a comment\n{small_team} | macOS, Reader != NVDA\n{round}".bytes
   index = Int(position) % input.size
   if new_byte is some(byte) { input[index] = byte } else { input.truncate(index) }
-  output = output_for(input, :whole_plan) catch Mistake(_) { return }
+  output = text_for(input, :whole_plan) catch Mistake(_) { return }
   expect output.starts_with("# Summary")
 }
 
@@ -393,8 +395,28 @@ test "--save lists the plan by number, with the file's names and order of settin
 
     """
 
+  stderr = "Dropped setup 3: it adds nothing.\nDropped setup 6: it adds nothing.\n"
   with_tool(() => {
-    expect run_command("- --save", input: input) == CommandResult { stdout }
+    expect run_command("- --save", input: input) == CommandResult { stdout, stderr }
+  })
+}
+
+test "--save warns of a done setup that a slip in a rule loses" with scenarios {
+  input = """
+    setting System: Windows, macOS
+    setting Zoom: 100%
+    forbid System = macOS
+    machine Ann / PC
+    done 1 Ann / PC: System = macOS, Zoom = 100%
+    """
+
+  with_tool(() => {
+    expect run_command("- --save", input: input) == CommandResult {
+      stdout: "planned 2 Ann / PC: System = Windows, Zoom = 100%\n",
+      stderr: "Dropped setup 1: it's forbidden.\n",
+    }
+
+    expect run_command("- --tester Ann", input: input).stderr == ""
   })
 }
 
@@ -450,7 +472,7 @@ test "new setups are numbered above a number of any size" {
   (highest, next) =
     each(("9223372036854775807", "9223372036854775808"), ("9".repeat(40), "1{"0".repeat(40)}"))
   line = "done {highest} Ann / PC: A = a, B = x\n"
-  expect output_for(team + line, :saved_lines) == "{line}planned {next} Ann / PC: A = a, B = y\n"
+  expect text_for(team + line, :saved_lines) == "{line}planned {next} Ann / PC: A = a, B = y\n"
 }
 
 fn without_dropped(plan: Str) -> Text {
@@ -460,9 +482,8 @@ fn without_dropped(plan: Str) -> Text {
 test "a saved plan stays the same, whichever setups are then marked done" (seed: Int) {
   drawn_file.File { text, team } = drawn_file.write(model.demanding_team(seed), seed)
   before = text + drawn_file.write_round(team, model.random_round(team, seed), seed)
-  saved = output_for(before, :saved_lines)
-  expect output_for("{text}\n{saved}", :whole_plan)
-    == without_dropped(output_for(before, :whole_plan))
+  saved = text_for(before, :saved_lines)
+  expect text_for("{text}\n{saved}", :whole_plan) == without_dropped(text_for(before, :whole_plan))
 
   var rng = random.stream(seed, 9)
   marked = saved.lines()
@@ -475,7 +496,7 @@ test "a saved plan stays the same, whichever setups are then marked done" (seed:
     })
     .join("")
 
-  expect output_for("{text}\n{marked}", :saved_lines) == marked
+  expect text_for("{text}\n{marked}", :saved_lines) == marked
 }
 
 test "a name with a lone # is saved so that it doesn't start a comment" {
@@ -485,10 +506,10 @@ test "a name with a lone # is saved so that it doesn't start a comment" {
     "setting {name.trim_prefix("# ")}: a, b\nsetting B: a\nmachine {name.trim_prefix("# ")}/{name}: B = a\n",
   )
 
-  saved = output_for(team, :saved_lines)
-  expect output_for(team + saved, :whole_plan) == output_for(team, :whole_plan)
+  saved = text_for(team, :saved_lines)
+  expect text_for(team + saved, :whole_plan) == text_for(team, :whole_plan)
   done = saved.replace("planned", "done")
-  expect output_for(team + done.replace("\n", "  # a bug was filed\n"), :saved_lines) == done
+  expect text_for(team + done.replace("\n", "  # a bug was filed\n"), :saved_lines) == done
 }
 
 const readme: [u8] = embed "../README.md"
@@ -499,8 +520,8 @@ test "a round goes as README.md says" {
   [team, first, progress, second] =
     blocks.map(block => "{block.replace("    ", "")}\n") else panic("the walk has four examples")
 
-  expect output_for(team, :saved_lines) == first
+  expect text_for(team, :saved_lines) == first
   marked = team + first.replace("planned 1", "done 1")
-  expect output_for(marked, :whole_plan).contains(progress)
-  expect output_for(marked.replace("100%, 200%", "100%, 200%, 400%"), :saved_lines) == second
+  expect text_for(marked, :whole_plan).contains(progress)
+  expect text_for(marked.replace("100%, 200%", "100%, 200%, 400%"), :saved_lines) == second
 }

@@ -63,9 +63,7 @@ fn summary(team: Team, plan: Plan) -> Text {
     text.add(" Pairs tested: {tested.with_commas()} of {totals.covered.with_commas()}.\n")
   }
 
-  for drop in plan.dropped {
-    text.add("Dropped setup {drop.job.number}: {drop.reason.text}.\n")
-  }
+  for line in dropped_lines(plan) { text.add("{line}\n") }
 
   // This is often the first sign of a wrong rule.
   for at, setting in team.settings {
@@ -75,6 +73,10 @@ fn summary(team: Team, plan: Plan) -> Text {
   }
 
   text
+}
+
+pub fn dropped_lines(plan: Plan) -> List<Text> {
+  plan.dropped.map(drop => "Dropped setup {drop.job.number}: {drop.reason.text}.")
 }
 
 fn is_tested(jobs: [Job], entry: Entry) -> Bool {
