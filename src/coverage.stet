@@ -1,16 +1,23 @@
 // Accounts for every pair, given a list of setups.
 import ./pairs { Pair, all_pairs, has_pair, is_pair }
-import ./setups { Setup, is_workable }
+import ./setups { Setup, is_testable, is_workable }
 import ./solver
 import ./team { Team }
 
-// `covered` holds the positions of the setups that have the pair.
-pub type Status = covered(List<Int>) | impossible | uncovered
+pub type Status =
+  | covered(List<Int>)  // The positions of the setups that have the pair.
+  | impossible
+  | no_machine
+  | left_out  // A machine could run it. Only a limit lets a plan have such a pair.
 
 pub data Entry { pair: Pair, status: Status }
 
 spec fn is_possible(team: Team, pair: Pair) -> Bool {
   any setup: Setup { is_workable(team, setup) and has_pair(setup, pair) }
+}
+
+pub spec fn is_untestable(team: Team, pair: Pair) -> Bool {
+  every setup: Setup { not (is_testable(team, setup) and has_pair(setup, pair)) }
 }
 
 spec fn is_increasing(positions: [Int]) -> Bool {
@@ -28,7 +35,8 @@ pub spec fn is_right(team: Team, setups: [Setup], entry: Entry) -> Bool {
       positions.has(at) == (0 <= at < setups.size and has_pair(setups[at], entry.pair))
     }
     :impossible => not is_held and not is_possible(team, entry.pair)
-    :uncovered => not is_held and is_possible(team, entry.pair)
+    :no_machine => not is_held and is_possible(team, entry.pair) and is_untestable(team, entry.pair)
+    :left_out => not is_held and not is_untestable(team, entry.pair)
   }
 }
 
@@ -55,11 +63,19 @@ fn entry_for(team: Team, setups: [Setup], pair: Pair) -> Entry {
   }
 
   if not positions.is_empty() { return Entry { pair, status: :covered(positions) } }
-  example = solver.find_workable(team, pair.pattern(), List.filled(team.settings.size, 0))
-  Entry { pair, status: if example is none { :impossible } else { :uncovered } }
+  liked = List.filled(team.settings.size, 0)
+  status: Status = if solver.find_workable(team, pair.pattern(), liked) is none {
+    :impossible
+  } else if solver.find_testable(team, pair.pattern(), liked) is none {
+    :no_machine
+  } else {
+    :left_out
+  }
+
+  Entry { pair, status }
 }
 
-pub data Totals { covered: Int, impossible: Int, uncovered: Int }
+pub data Totals { covered: Int, impossible: Int, no_machine: Int, left_out: Int }
 
 // Each count is said in terms of the setups and the rules, and not of the entries' labels.
 spec fn are_true_totals(team: Team, setups: [Setup], entries: [Entry], totals: Totals) -> Bool {
@@ -67,13 +83,18 @@ spec fn are_true_totals(team: Team, setups: [Setup], entries: [Entry], totals: T
     and totals.impossible == entries.count(
       entry => not is_covered(setups, entry.pair) and not is_possible(team, entry.pair)
     )
-    and totals.uncovered == entries.count(
-      entry => not is_covered(setups, entry.pair) and is_possible(team, entry.pair)
+    and totals.no_machine == entries.count(entry => {
+      not is_covered(setups, entry.pair)
+        and is_possible(team, entry.pair)
+        and is_untestable(team, entry.pair)
+    })
+    and totals.left_out == entries.count(
+      entry => not is_covered(setups, entry.pair) and not is_untestable(team, entry.pair)
     )
 }
 
 pub fn totals(entries: [Entry]) -> Totals {
-  claim result.covered + result.impossible + result.uncovered == entries.size
+  claim result.covered + result.impossible + result.no_machine + result.left_out == entries.size
   claim every team: Team {
     every setups: List<Setup> {
       if is_true_account(team, setups, entries) { are_true_totals(team, setups, entries, result) }
@@ -83,6 +104,7 @@ pub fn totals(entries: [Entry]) -> Totals {
   Totals {
     covered: entries.count(entry => entry.status is :covered(_)),
     impossible: entries.count(entry => entry.status is :impossible),
-    uncovered: entries.count(entry => entry.status is :uncovered),
+    no_machine: entries.count(entry => entry.status is :no_machine),
+    left_out: entries.count(entry => entry.status is :left_out),
   }
 }

@@ -8,6 +8,7 @@ test "agrees with trying every setup" (seed: Int, count: u8) {
   var rng = random.stream(seed, 1)
   setups = rng.sample(workable, count % 6)
   possible = model.pairs_in(workable)
+  testable = model.pairs_in(model.all_testable(team))
 
   var unseen = model.pairs_in(model.all_workable(Team { ..team, forbidden: [] }))
   for entry in account(team, setups) {
@@ -20,8 +21,10 @@ test "agrees with trying every setup" (seed: Int, count: u8) {
       List.filled_by(setups.size, at => at).filter(at => model.pairs_in([setups[at]]).has(key))
     expected: Status = if holders.size > 0 {
       :covered(holders)
+    } else if testable.has(key) {
+      :left_out
     } else if possible.has(key) {
-      :uncovered
+      :no_machine
     } else {
       :impossible
     }
@@ -34,14 +37,15 @@ test "agrees with trying every setup" (seed: Int, count: u8) {
 
 test "each total counts its own kind of entry" {
   pair = Pair { first: Choice { setting: 0, option: 0 }, second: Choice { setting: 1, option: 0 } }
-  statuses: List<Status> = [
-    :uncovered,
+  var statuses: List<Status> = [
+    :no_machine,
     :covered([0, 1, 2, 3]),
     :impossible,
-    :uncovered,
+    :no_machine,
     :impossible,
-    :uncovered,
+    :no_machine,
   ]
+  statuses.grow_by(4, :left_out)
   expect totals(statuses.map(status => Entry { pair, status }))
-    == Totals { covered: 1, impossible: 2, uncovered: 3 }
+    == Totals { covered: 1, impossible: 2, no_machine: 3, left_out: 4 }
 }

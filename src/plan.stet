@@ -2,13 +2,12 @@
 part steady
 
 import ./cover { can_be_tested, is_met, is_true_refusal }
-import ./coverage { Entry, is_covered, is_true_account }
+import ./coverage { Entry, is_covered, is_true_account, is_untestable }
 import ./jobs { Job, can_run, is_in_order, setups_in }
 import ./pairs { Pair, has_pair, is_pair }
 import ./round { Drop, adds_to, are_true_drops, goes_on_from, usable_setups }
 import ./setups { Setup, is_testable, is_workable, matches, meets_all }
 import ./share
-import ./solver
 import ./team { Condition, Team }
 
 // An entry knows a setup by the position of its job.
@@ -38,10 +37,6 @@ spec fn is_needed(team: Team, setups: [Setup], at: Int) -> Bool {
     or any pair: Pair {
       is_pair(team.settings, pair) and is_only_holder(setups, at, pair)
     }
-}
-
-spec fn is_untestable(team: Team, pair: Pair) -> Bool {
-  every setup: Setup { not (is_testable(team, setup) and has_pair(setup, pair)) }
 }
 
 spec fn has_all_testable(team: Team, setups: [Setup]) -> Bool {
@@ -120,7 +115,7 @@ fn checked_plan(team: Team, saved: [Job], jobs: List<Job>) -> Plan? {
   entries = coverage.account(team, setups)
   passes = check_required(team, setups)
     and check_needed(team, jobs, entries)
-    and entries.all(entry => entry.status is not :uncovered or check_untestable(team, entry.pair))
+    and entries.all(entry => entry.status is not :left_out)
     and round.check_changes(team, saved, jobs)
   if not passes { return none }
   Plan { dropped: round.dropped(team, saved, jobs), jobs, entries }
@@ -207,10 +202,4 @@ fn only_match(setups: [Setup], pattern: [Condition]) -> Size? {
 
   first = try setups.find_where(setup => matches(setup, pattern))
   if setups.find_last_where(setup => matches(setup, pattern)) == first { first } else { none }
-}
-
-fn check_untestable(team: Team, pair: Pair) -> Bool {
-  claim result == is_untestable(team, pair)
-
-  solver.find_testable(team, pair.pattern(), List.filled(team.settings.size, 0)) is none
 }

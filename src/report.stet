@@ -1,7 +1,7 @@
 // Prints a plan as plain text. There are no drawn boxes, and each row of a table makes sense by
 // itself, so that it reads well with a screen reader.
 import unicode
-import ./coverage { Entry, Status, is_right }
+import ./coverage { Entry, Status, Totals, is_right }
 import ./jobs { Job, has_machines, setups_in }
 import ./pairs { has_pair }
 import ./plan { Plan }
@@ -52,7 +52,7 @@ fn summary(team: Team, plan: Plan) -> Text {
     {plan.jobs.size.with_noun("setup")} for {plan.entries.size.with_noun("pair")} of options:
       {totals.covered.with_commas()} covered
       {totals.impossible.with_commas()} impossible, because of the forbidden combinations
-      {totals.uncovered.with_commas()} left uncovered, because no tester's machine can run them
+      {uncovered_total(totals)}
 
     """
 
@@ -73,6 +73,14 @@ fn summary(team: Team, plan: Plan) -> Text {
   }
 
   text
+}
+
+fn uncovered_total(totals: Totals) -> Text {
+  total = "{(totals.left_out + totals.no_machine).with_commas()} left uncovered"
+  no_machine = "because no tester's machine can run them"
+  if totals.left_out == 0 { return "{total}, {no_machine}" }
+  "{total}: {totals.left_out.with_commas()} because of the limit,"
+    + " and {totals.no_machine.with_commas()} {no_machine}"
 }
 
 pub fn dropped_lines(plan: Plan) -> List<Text> {
@@ -159,6 +167,7 @@ fn status_text(jobs: [Job], status: Status) -> Text {
       "{noun} {positions.map(at => "{jobs[at].number}").join(", ")}"
     }
     :impossible => "impossible"
-    :uncovered => "left uncovered"
+    :no_machine => "left uncovered"
+    :left_out => "left uncovered (limit)"
   }
 }

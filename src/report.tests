@@ -60,6 +60,16 @@ test "done setups are counted, marked and saved, even if their machine is gone" 
     """
 }
 
+test "the third total names the limit only if it left out a pair" {
+  totals = Totals { covered: 9, impossible: 6, no_machine: 5, left_out: 0 }
+  reason = "because no tester's machine can run them"
+  expect uncovered_total(totals) == "5 left uncovered, {reason}"
+  expect uncovered_total(Totals { ..totals, left_out: 1 })
+    == "6 left uncovered: 1 because of the limit, and 5 {reason}"
+  expect uncovered_total(Totals { ..totals, no_machine: 0, left_out: 1200 })
+    == "1,200 left uncovered: 1,200 because of the limit, and 0 {reason}"
+}
+
 // A line that isn't blank. Two spaces or more separate its cells, and no name has two in a row.
 type Row = List<Text>
 
