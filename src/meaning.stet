@@ -157,6 +157,19 @@ spec fn gives_machine(team: Team, line: Line, machine: Machine) -> Bool {
   line.keyword == :machine and is_machine_of(team.settings, team.testers, line.rest, machine)
 }
 
+// It's the number in "20 setups".
+spec fn is_limit_of(text: Str, limit: big.Integer) -> Bool {
+  opaque
+  [digits, "setups" | "setup"] = unicode.words(text) else return false
+  big.Nat.parse_decimal(digits, digits.size) is some(number)
+    and limit.value() == number.value()
+    and number.value() >= 1
+}
+
+spec fn gives_limit(line: Line, limit: big.Integer?) -> Bool {
+  line.keyword == :limit and limit is some(number) and is_limit_of(line.rest, number)
+}
+
 spec fn has_line(team: Team, line: Line) -> Bool {
   opaque
   match line.keyword {
@@ -164,11 +177,12 @@ spec fn has_line(team: Team, line: Line) -> Bool {
     :forbidden => any rule in team.forbidden { gives_rule(team, line, rule) }
     :required => any required in team.required { gives_requirement(team, line, required) }
     :machine => any machine in team.machines { gives_machine(team, line, machine) }
+    :limit => gives_limit(line, team.limit)
     :testing | :done | :planned => true
   }
 }
 
-// No setting, rule, required setup or machine is lost.
+// No setting, rule, required setup, machine or limit is lost.
 spec fn has_every_line(team: Team, lines: [Line]) -> Bool {
   every line in lines { has_line(team, line) }
 }
@@ -185,6 +199,7 @@ spec fn has_only_lines(team: Team, lines: [Line]) -> Bool {
     and (every required in team.required {
       any line in lines { gives_requirement(team, line, required) }
     })
+    and (team.limit is none or any line in lines { gives_limit(line, team.limit) })
     and every machine in team.machines {
       any line in lines { gives_machine(team, line, machine) }
     }
@@ -203,6 +218,7 @@ spec fn adds_only(before: Team, after: Team, line: Line) -> Bool {
     and (every required in after.required {
       before.required.has(required) or gives_requirement(after, line, required)
     })
+    and (after.limit == before.limit or gives_limit(line, after.limit))
     and every machine in after.machines {
       before.machines.has(machine) or gives_machine(after, line, machine)
     }

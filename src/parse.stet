@@ -12,7 +12,7 @@ import ./team {
 const default_change_minutes: Minutes = 1
 const default_test_minutes: Minutes = 30
 
-type Keyword = setting | forbidden | required | machine | testing | done | planned
+type Keyword = setting | forbidden | required | machine | testing | limit | done | planned
 
 data Line { number: Int, keyword: Keyword, rest: Str }
 
@@ -70,6 +70,7 @@ fn keyword_named(word: Str) -> Keyword? {
     "require" => :required
     "machine" => :machine
     "testing" => :testing
+    "limit" => :limit
     "done" => :done
     "planned" => :planned
     else => none
@@ -104,7 +105,7 @@ fn split_lines(text: Str) -> List<Line> {
     word = first_word(content)
     keyword = keyword_named(word) else fail Mistake {
       line_number: index + 1,
-      message: "a line starts with setting, forbid, require, machine, testing, done or planned,"
+      message: "a line starts with setting, forbid, require, machine, testing, limit, done or planned,"
         + " not \"{word}\"",
     }
 
@@ -147,6 +148,10 @@ fn add_line(edit team: Team, line: Line) {
     :testing => {
       team.test_minutes = read_minutes(line.rest)
       if team.test_minutes == 0 { fail Problem { message: "testing takes at least 1 min" } }
+    }
+    :limit => {
+      if team.limit is not none { fail Problem { message: "the limit is given twice" } }
+      team.limit = read_limit(line.rest)
     }
     :done | :planned => {}  // These are for `read_saved`.
   }
@@ -323,6 +328,19 @@ fn read_minutes(text: Str) -> Minutes {
   }
 
   fail Problem { message: "expected whole minutes, as in \"5 min\", not \"{written}\"" }
+}
+
+// Reads "20 setups".
+fn read_limit(text: Str) -> big.Integer {
+  claim if succeeds { is_limit_of(text, result) }
+
+  if unicode.words(text) is [digits, "setups" | "setup"]
+      and big.Nat.parse_decimal(digits, digits.size) is some(number)
+      and not number.is_zero() {
+    return number.to_integer()
+  }
+
+  fail Problem { message: "expected a whole number from 1 up, as in \"20 setups\", not \"{text}\"" }
 }
 
 // `kind` says what the name is of, for messages.

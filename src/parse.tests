@@ -125,6 +125,33 @@ test "says what's wrong with a time" {
   expect mistake_on_line_3("testing 5 min\ntesting 6 min") == "4: the testing time is given twice"
 }
 
+test "reads a limit of any size, with either noun" {
+  (digits, noun) = (each("1", "20", "9".repeat(40)), each("setup", "setups"))
+  team = read_team("LIMIT {each("", "00")}{digits}\t{noun}  # a week\n{two_settings}machine A / PC")
+  expect team.limit is some(limit) and "{limit}" == digits
+}
+
+test "says what's wrong with a limit" {
+  wrong = each(
+    "",
+    "3",
+    "setups",
+    "0 setups",
+    "-1 setups",
+    "+1 setup",
+    "1.5 setups",
+    "1,000 setups",
+    "two setups",
+    "3setups",
+    "3 Setups",
+    "3 min",
+    "3 setups each",
+  )
+  expect mistake_on_line_3("limit {wrong}")
+    == "3: expected a whole number from 1 up, as in \"20 setups\", not \"{wrong}\""
+  expect mistake_on_line_3("limit 3 setups\nlimit 3 setups") == "4: the limit is given twice"
+}
+
 test "says what's wrong with a condition" {
   expect mistake_on_line_3("forbid") == "3: expected \"SETTING = OPTION\", not \"\""
   expect mistake_on_line_3("forbid Sistem = Linux") == "3: there's no setting called \"Sistem\""
@@ -148,7 +175,7 @@ test "says what's wrong with a machine" {
 
 test "says what's wrong with the file as a whole" {
   expect mistake_on_line_3("ban Reader = NVDA")
-    == "3: a line starts with setting, forbid, require, machine, testing, done or planned,"
+    == "3: a line starts with setting, forbid, require, machine, testing, limit, done or planned,"
       + " not \"ban\""
   expect mistake_in(each("", "setting A: x\nmachine Ann / PC"))
     == "0: it takes at least two settings to make a pair"

@@ -1,5 +1,6 @@
 // What a team tells us: its options, the combinations that can't exist, the setups that it insists
 // on and its testers' machines. Settings, options and testers are known by their positions.
+import big
 
 pub type Minutes = u32
 
@@ -21,7 +22,19 @@ pub data Team {
   required: List<Requirement> = [],
   testers: List<Text> = [],
   machines: List<Machine> = [],
-  test_minutes: Minutes,  // How long it takes to test one setup, once it's ready.
+  test_minutes: Minutes,       // How long it takes to test one setup, once it's ready.
+  limit: big.Integer? = none,  // How many setups there's time for.
+}
+
+// Whether a plan of this many setups is within the limit.
+pub spec fn is_within_limit(team: Team, count: Int) -> Bool {
+  team.limit is not some(limit) or count <= limit.value()
+}
+
+pub fn Team.allows(self, count: Int) -> Bool {
+  claim result == is_within_limit(self, count)
+
+  @limit is not some(limit) or big.Integer.from_int(count).compare(limit) <= 0
 }
 
 pub spec fn has_known_testers(team: Team) -> Bool {
