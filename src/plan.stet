@@ -6,9 +6,10 @@ import ./coverage { Entry, is_covered, is_true_account, is_untestable }
 import ./jobs { Job, can_run, is_in_order, setups_in }
 import ./pairs { Pair, has_pair, is_pair }
 import ./round { Drop, adds_to, are_true_drops, goes_on_from, usable_setups }
+import ./selection { Selection }
 import ./setups { Setup, is_testable, is_workable, matches, meets_all }
 import ./share
-import ./team { Condition, Team }
+import ./team { Condition, Team, is_within_limit }
 
 // An entry knows a setup by the position of its job.
 pub data Plan { jobs: List<Job>, entries: List<Entry>, dropped: List<Drop> }
@@ -31,12 +32,15 @@ spec fn is_only_holder(setups: [Setup], at: Int, pair: Pair) -> Bool {
   every other, setup in setups { has_pair(setup, pair) == (other == at) }
 }
 
+spec fn is_required(team: Team, setups: [Setup], at: Int) -> Bool {
+  any required in team.required { is_only_match(setups, at, required.pattern) }
+}
+
 // Without this setup, the plan would lose a required setup or a pair.
 spec fn is_needed(team: Team, setups: [Setup], at: Int) -> Bool {
-  (any required in team.required { is_only_match(setups, at, required.pattern) })
-    or any pair: Pair {
-      is_pair(team.settings, pair) and is_only_holder(setups, at, pair)
-    }
+  is_required(team, setups, at) or any pair: Pair {
+    is_pair(team.settings, pair) and is_only_holder(setups, at, pair)
+  }
 }
 
 spec fn has_all_testable(team: Team, setups: [Setup]) -> Bool {
@@ -50,7 +54,13 @@ spec fn is_good(team: Team, jobs: [Job]) -> Bool {
     and (every job in jobs { is_allowed(team, job) })
     and has_all_required(team, setups_in(jobs))
     and (every at, job in jobs { job.is_done or is_needed(team, setups_in(jobs), at) })
-    and has_all_testable(team, setups_in(jobs))
+    and (has_all_testable(team, setups_in(jobs)) or not is_within_limit(team, jobs.size + 1))
+}
+
+// Only saved jobs and required setups can take a plan past its limit.
+spec fn heeds_limit(team: Team, saved: [Job], jobs: [Job]) -> Bool {
+  is_within_limit(team, jobs.size)
+    or every at, job in jobs { saved.has(job) or is_required(team, setups_in(jobs), at) }
 }
 
 // The saved jobs have to be in order.
@@ -69,6 +79,7 @@ pub fn make_plan(team: Team, saved: [Job]) -> Plan {
   }
 
   claim if succeeds { are_true_drops(team, saved, result.jobs, result.dropped) }
+  claim if succeeds { heeds_limit(team, saved, result.jobs) }
 
   // A plan that has been saved comes back as it was.
   claim if is_good(team, saved) {
@@ -76,8 +87,8 @@ pub fn make_plan(team: Team, saved: [Job]) -> Plan {
   }
 
   usable = round.usable(team, saved)
-  new_setups = cover.choose_setups(team, usable.map(job => job.setup))
-  kept = round.without_spares(team, usable, new_setups)
+  wanted = cover.choose_setups(team, usable.map(job => job.setup))
+  Selection { kept, new_setups } = selection.select(team, usable, wanted)
   jobs = kept + share.share_out(team, kept, new_setups, round.highest_number(saved))
   plan = checked_plan(team, saved, jobs) else panic("the search proposed a plan that breaks a rule")
   proof required_are_possible(team, saved, plan.jobs)
@@ -108,14 +119,16 @@ fn checked_plan(team: Team, saved: [Job], jobs: List<Job>) -> Plan? {
   claim if result is some(plan) { is_true_account(team, setups_in(plan.jobs), plan.entries) }
   claim if result is some(plan) { plan.jobs == jobs }
   claim if result is some(plan) { are_true_drops(team, saved, jobs, plan.dropped) }
-  claim (result is not none) == (is_good(team, jobs) and goes_on_from(team, saved, jobs))
+  claim (result is not none)
+    == (is_good(team, jobs) and goes_on_from(team, saved, jobs) and heeds_limit(team, saved, jobs))
 
   if not check_order(jobs) or not jobs.all(job => check_job(team, job)) { return none }
   setups = jobs.map(job => job.setup)
   entries = coverage.account(team, setups)
   passes = check_required(team, setups)
     and check_needed(team, jobs, entries)
-    and entries.all(entry => entry.status is not :left_out)
+    and (entries.all(entry => entry.status is not :left_out) or not team.allows(jobs.size + 1))
+    and check_limit(team, saved, jobs)
     and round.check_changes(team, saved, jobs)
   if not passes { return none }
   Plan { dropped: round.dropped(team, saved, jobs), jobs, entries }
@@ -189,6 +202,21 @@ fn check_needed(team: Team, jobs: [Job], entries: [Entry]) -> Bool {
 
   for at, job in jobs {
     if not job.is_done and not needed.has(at) { return false }
+  }
+
+  true
+}
+
+fn check_limit(team: Team, saved: [Job], jobs: [Job]) -> Bool {
+  claim result == heeds_limit(team, saved, jobs)
+
+  if team.allows(jobs.size) { return true }
+  setups = jobs.map(job => job.setup)
+  for at, job in jobs {
+    if saved.has(job) { continue }
+    if not team.required.any(required => only_match(setups, required.pattern) == at) {
+      return false
+    }
   }
 
   true

@@ -74,3 +74,15 @@ test "the checks refuse a plan that doesn't go on from the saved round" {
   expect not may_follow(saved + [planned(5, 0, [0, 0, 0])], saved + [last])
   expect not may_follow(saved + [done(5, 0, [0, 0, 0])], saved + [planned(6, 1, [1, 1, 0])])
 }
+
+test "the checks let a plan leave pairs out only if it's full, and pass the limit only if it must" {
+  good = [[0, 0, 0, 0], [0, 0, 1, 1], [1, 1, 0, 1], [1, 1, 1, 0]]
+  expect passes("limit 3 setups", good[..3])
+  expect not passes("limit 3 setups", good[..2])
+  expect not passes("limit 3 setups", good)
+  expect not passes("limit 2 setups\nrequire A = 1", good[..2])
+
+  rules = "limit 1 setup\nrequire A = 0, B = 0\nrequire A = 0, B = 1"
+  expect passes(rules, good[..2])
+  expect not passes(rules, good[..3])
+}

@@ -96,9 +96,7 @@ pub fn usable(team: Team, saved: [Job]) -> List<Job> {
 // number down.
 pub fn without_spares(team: Team, usable_jobs: [Job], new_setups: [Setup]) -> List<Job> {
   if usable_jobs.is_empty() { return [] }
-  var draft = Draft.new(team.settings, [])
-  for job in usable_jobs { draft.add(job.setup) }
-  for setup in new_setups { draft.add(setup) }
+  var draft = draft_of(team, usable_jobs, new_setups)
 
   // Removing a setup from the draft leaves those before it in their positions.
   var kept = List<Job>()
@@ -111,6 +109,14 @@ pub fn without_spares(team: Team, usable_jobs: [Job], new_setups: [Setup]) -> Li
   }
 
   kept.reversed()
+}
+
+// The jobs' setups come first, in their order.
+pub fn draft_of(team: Team, jobs: [Job], new_setups: [Setup]) -> Draft {
+  var draft = Draft.new(team.settings, [])
+  for job in jobs { draft.add(job.setup) }
+  for setup in new_setups { draft.add(setup) }
+  draft
 }
 
 pub fn check_changes(team: Team, saved: [Job], jobs: [Job]) -> Bool {

@@ -1,0 +1,68 @@
+// Decides which setups a plan has, within the team's limit.
+import ./draft { Draft }
+import ./jobs { Job }
+import ./round
+import ./setups { Setup }
+import ./team { Team }
+
+pub data Selection { kept: List<Job>, new_setups: List<Setup> }
+
+// Keeps the saved jobs that aren't spare beside these new setups.
+fn Selection.new(team: Team, usable: [Job], new_setups: [Setup]) -> Selection {
+  Selection { kept: round.without_spares(team, usable, new_setups), new_setups }
+}
+
+fn Selection.size(self) -> Int { @kept.size + @new_setups.size }
+
+// `wanted` has all that the usable saved jobs lack.
+pub fn select(team: Team, usable: [Job], wanted: [Setup]) -> Selection {
+  whole = Selection(team, usable, wanted)
+  if team.allows(whole.size()) { return whole }
+  cut_down(team, usable, rank(team, usable, wanted))
+}
+
+// The new setups, with the required ones first. Of the others, the last loses the fewest pairs, and
+// so does each earlier one once those after it have gone.
+data Ranking { setups: List<Setup>, required_count: Size }
+
+fn rank(team: Team, usable: [Job], wanted: [Setup]) -> Ranking {
+  var draft = round.draft_of(team, usable, wanted), left_out = List<Setup>()
+  while least_needed(team, draft, usable.size) is some(position) {
+    left_out.push(draft.remove(position))
+  }
+
+  required = draft.setups[usable.size..]
+  Ranking { setups: required + left_out.reversed(), required_count: required.size }
+}
+
+// The setups before `start` have to stay, and so does the only one that meets a `require` line.
+fn least_needed(team: Team, draft: Draft, start: Size) -> Size? {
+  var best: (Int, Size)? = none
+  for position in start..draft.setups.size {
+    lost = draft.sole_pairs(position)
+    if best is some((fewest, _)) and fewest <= lost { continue }
+    if draft.keeps_required(team, position, none) { best = (lost, position) }
+  }
+
+  best?.1
+}
+
+fn cut_down(team: Team, usable: [Job], ranking: Ranking) -> Selection {
+  is_full = not team.allows(round.without_spares(team, usable, []).size + 1)
+  var count = if is_full { ranking.required_count } else { ranking.setups.size }
+
+  // A planned job is only spare beside the new setups that stay, so that's decided at each step.
+  var selection = Selection(team, usable, ranking.setups[..count])
+  while count > ranking.required_count and not team.allows(selection.size()) {
+    count -= 1
+    selection = Selection(team, usable, ranking.setups[..count])
+  }
+
+  // Two planned jobs can turn spare at once, and that may leave room to put setups back.
+  while count < ranking.setups.size and team.allows(selection.size() + 1) {
+    count += 1
+    selection = Selection(team, selection.kept, ranking.setups[..count])
+  }
+
+  selection
+}
