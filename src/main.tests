@@ -158,8 +158,9 @@ test "a reader that goes away ends the tool with 141" with scenarios {
 }
 
 test "a damaged file gives a plan or a message, and never a crash" (position: u16, new_byte: u8?) {
+  top = "testing 5 min # a comment\nlimit 12 setups"
   round = "done 1 Bo / Mac: System = macOS, Reader = Narrator\nplanned 2 Ann / PC: Reader = NVDA, System = Windows"
-  var input = copy "testing 5 min # a comment\n{small_team} | macOS, Reader != NVDA\n{round}".bytes
+  var input = copy "{top}\n{small_team} | macOS, Reader != NVDA\n{round}".bytes
   index = Int(position) % input.size
   if new_byte is some(byte) { input[index] = byte } else { input.truncate(index) }
   output = text_for(input, :whole_plan) catch Mistake(_) { return }
@@ -524,4 +525,263 @@ test "a round goes as README.md says" {
   marked = team + first.replace("planned 1", "done 1")
   expect text_for(marked, :whole_plan).contains(progress)
   expect text_for(marked.replace("100%, 200%", "100%, 200%, 400%"), :saved_lines) == second
+}
+
+const three_testers = """
+  setting System (60 min): Windows, macOS
+  setting Screen reader (15 min): NVDA, JAWS, VoiceOver
+  setting Browser (5 min): Chrome, Firefox, Safari
+  forbid Screen reader = NVDA | JAWS, System = macOS
+  forbid Screen reader = VoiceOver, System = Windows
+  forbid Browser = Safari, System = Windows
+  machine Ann / PC: Screen reader = NVDA
+  machine Bo / Laptop: Screen reader = JAWS, Browser = Chrome
+  machine Cy / Mac: System = macOS, Browser = Safari
+  """
+
+test "says which pairs the limit leaves out" with scenarios {
+  input = "{three_testers}\nlimit 3 setups"
+  stdout = """
+    # Summary
+
+    3 setups for 21 pairs of options:
+      9 covered
+      6 impossible, because of the forbidden combinations
+      6 left uncovered: 1 because of the limit, and 5 because no tester's machine can run them
+
+    # Setups
+
+    Setup  Tester  Machine  System   Screen reader  Browser
+    1      Ann     PC       Windows  NVDA           Firefox
+    2      Bo      Laptop   Windows  JAWS           Chrome
+    3      Cy      Mac      macOS    VoiceOver      Safari
+
+    # Worksheet for Ann
+
+    1 setup: about 30 min of testing and 0 min of reconfiguring.
+
+    [ ] Setup 1 on PC
+        System         Windows
+        Screen reader  NVDA
+        Browser        Firefox
+        Notes:
+
+    # Worksheet for Bo
+
+    1 setup: about 30 min of testing and 0 min of reconfiguring.
+
+    [ ] Setup 2 on Laptop
+        System         Windows
+        Screen reader  JAWS
+        Browser        Chrome
+        Notes:
+
+    # Worksheet for Cy
+
+    1 setup: about 30 min of testing and 0 min of reconfiguring.
+
+    [ ] Setup 3 on Mac
+        System         macOS
+        Screen reader  VoiceOver
+        Browser        Safari
+        Notes:
+
+    # Coverage
+
+    System   Screen reader  Where
+    Windows  NVDA           setup 1
+    Windows  JAWS           setup 2
+    Windows  VoiceOver      impossible
+    macOS    NVDA           impossible
+    macOS    JAWS           impossible
+    macOS    VoiceOver      setup 3
+
+    System   Browser  Where
+    Windows  Chrome   setup 2
+    Windows  Firefox  setup 1
+    Windows  Safari   impossible
+    macOS    Chrome   left uncovered
+    macOS    Firefox  left uncovered
+    macOS    Safari   setup 3
+
+    Screen reader  Browser  Where
+    NVDA           Chrome   left uncovered (limit)
+    NVDA           Firefox  setup 1
+    NVDA           Safari   impossible
+    JAWS           Chrome   setup 2
+    JAWS           Firefox  left uncovered
+    JAWS           Safari   impossible
+    VoiceOver      Chrome   left uncovered
+    VoiceOver      Firefox  left uncovered
+    VoiceOver      Safari   setup 3
+
+    """
+
+  with_tool(() => {
+    expect run_command("-", input: input) == CommandResult { stdout }
+  })
+}
+
+test "a done setup counts toward the limit, and a dropped one doesn't" with scenarios {
+  input = """
+    {three_testers}
+    limit 2 setups
+    done 1 Ann / PC: System = Windows, Screen reader = NVDA, Browser = Chrome
+    planned 7 Ann / Old Dell: System = Windows, Screen reader = NVDA, Browser = Firefox
+    """
+
+  stdout = """
+    done 1 Ann / PC: System = Windows, Screen reader = NVDA, Browser = Chrome
+    planned 8 Cy / Mac: System = macOS, Screen reader = VoiceOver, Browser = Safari
+
+    """
+
+  stderr = "Dropped setup 7: its machine can't run it.\n"
+  with_tool(() => {
+    expect run_command("- --save", input: input) == CommandResult { stdout, stderr }
+  })
+}
+
+test "a plan that just fits doesn't mention the limit" with scenarios {
+  input = """
+    setting System (60 min): Windows, macOS
+    setting Browser (5 min): Chrome, Safari
+    limit 2 setups
+    forbid System = Windows, Browser = Safari
+    machine Ann / PC: System = Windows
+    machine Bo / Mac: Browser = Safari
+    """
+
+  stdout = """
+    # Summary
+
+    2 setups for 4 pairs of options:
+      2 covered
+      1 impossible, because of the forbidden combinations
+      1 left uncovered, because no tester's machine can run them
+
+    # Setups
+
+    Setup  Tester  Machine  System   Browser
+    1      Ann     PC       Windows  Chrome
+    2      Bo      Mac      macOS    Safari
+
+    # Worksheet for Ann
+
+    1 setup: about 30 min of testing and 0 min of reconfiguring.
+
+    [ ] Setup 1 on PC
+        System   Windows
+        Browser  Chrome
+        Notes:
+
+    # Worksheet for Bo
+
+    1 setup: about 30 min of testing and 0 min of reconfiguring.
+
+    [ ] Setup 2 on Mac
+        System   macOS
+        Browser  Safari
+        Notes:
+
+    # Coverage
+
+    System   Browser  Where
+    Windows  Chrome   setup 1
+    Windows  Safari   impossible
+    macOS    Chrome   left uncovered
+    macOS    Safari   setup 2
+
+    """
+
+  with_tool(() => {
+    expect run_command("-", input: input) == CommandResult { stdout }
+  })
+}
+
+test "saved setups that fill the limit or pass it all stay" with scenarios {
+  input = """
+    setting System (60 min): Windows, macOS
+    setting Zoom (2 min): 100%, 200%, 400%
+    limit 4 setups
+    machine Ann / PC: System = Windows
+    machine Bo / Mac: System = macOS
+    done 1 Ann / PC: System = Windows, Zoom = 100%
+    planned 2 Ann / PC: System = Windows, Zoom = 200%
+    planned 3 Bo / Mac: System = macOS, Zoom = 100%
+    planned 4 Bo / Mac: System = macOS, Zoom = 200%
+    """
+
+  stdout = """
+    # Summary
+
+    4 setups for 6 pairs of options:
+      4 covered
+      0 impossible, because of the forbidden combinations
+      2 left uncovered: 2 because of the limit, and 0 because no tester's machine can run them
+    Setups done: 1 of 4. Pairs tested: 1 of 4.
+    No setup has Zoom = 400%.
+
+    # Setups
+
+    Setup  Tester  Machine  System   Zoom
+    1      Ann     PC       Windows  100%  (done)
+    2      Ann     PC       Windows  200%
+    3      Bo      Mac      macOS    100%
+    4      Bo      Mac      macOS    200%
+
+    # Worksheet for Ann
+
+    1 setup: about 30 min of testing and 2 min of reconfiguring.
+
+    [ ] Setup 2 on PC, after 2 min of changes
+        System  Windows
+        Zoom    200%     (change from 100%)
+        Notes:
+
+    # Worksheet for Bo
+
+    2 setups: about 1 h of testing and 2 min of reconfiguring.
+
+    [ ] Setup 3 on Mac
+        System  macOS
+        Zoom    100%
+        Notes:
+
+    [ ] Setup 4 on Mac, after 2 min of changes
+        System  macOS
+        Zoom    200%   (change from 100%)
+        Notes:
+
+    # Coverage
+
+    System   Zoom  Where
+    Windows  100%  setup 1
+    Windows  200%  setup 2
+    Windows  400%  left uncovered (limit)
+    macOS    100%  setup 3
+    macOS    200%  setup 4
+    macOS    400%  left uncovered (limit)
+
+    """
+
+  with_tool(() => {
+    expect run_command("-", input: input) == CommandResult { stdout }
+    expect run_command("- --save", input: input.replace("limit 4 setups", "limit 1 setup"))
+      == CommandResult { stdout: "{input.lines()[5..].join("\n")}\n" }
+  })
+}
+
+test "a mistake in a limit exits with 1, and prints no plan" with scenarios {
+  team = "setting System: Windows, macOS\nsetting Zoom: 100%, 200%\nmachine Ann / PC\n"
+  with_tool(() => {
+    expect run_command("-", input: "{team}limit 0 setups\n") == CommandResult {
+      exit_code: 1,
+      stderr: "combos: line 4: expected a whole number from 1 up, as in \"20 setups\","
+        + " not \"0 setups\"\n",
+    }
+
+    expect run_command("-", input: "{team}limit 3 setups\nlimit 3 setups\n")
+      == CommandResult { exit_code: 1, stderr: "combos: line 5: the limit is given twice\n" }
+  })
 }
