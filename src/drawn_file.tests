@@ -34,6 +34,7 @@ pub fn write(plain_team: Team, seed: Int) -> File {
     List.filled_by(team.forbidden.size, at => forbid_line(team, at, edit rng)),
     List.filled_by(team.machines.size, at => machine_line(team, at, edit rng)),
     testing_lines(team, edit rng),
+    limit_lines(team, edit rng),
     List.filled_by(rng.below(4), _ => pick(["", " \t", "#forbid Zoom = 10", " # a: b"], edit rng)),
   ]
 
@@ -124,6 +125,12 @@ fn setting_line(team: Team, at: Size, edit rng: random.Rng) -> Text {
 fn testing_lines(team: Team, edit rng: random.Rng) -> List<Text> {
   if team.test_minutes == 30 and rng.chance(0.5) { return [] }
   [line("testing", minutes_text(team.test_minutes, edit rng), edit rng)]
+}
+
+fn limit_lines(team: Team, edit rng: random.Rng) -> List<Text> {
+  limit = team.limit else return []
+  noun = pick(["setups", "setup"], edit rng)
+  [line("limit", spaced("{limit} {noun}", edit rng), edit rng)]
 }
 
 fn forbid_line(team: Team, at: Size, edit rng: random.Rng) -> Text {

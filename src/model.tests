@@ -61,6 +61,16 @@ pub fn hopeful_team(seed: Int) -> Team {
   team
 }
 
+pub fn with_limit(team: Team, limit: Int) -> Team {
+  Team { ..team, limit: big.Integer.from_int(limit) }
+}
+
+// Like demanding_team, with a limit that its plan would often pass.
+pub fn limited_team(seed: Int) -> Team {
+  var rng = random.stream(seed, 10)
+  with_limit(demanding_team(seed), rng.between(1, 12))
+}
+
 // Up to 23 saved jobs, in order. They take little notice of rules or machines, and some are equal.
 pub fn random_round(team: Team, seed: Int) -> List<Job> {
   var rng = random.stream(seed, 7), saved = List<Job>(), number = 0
@@ -137,17 +147,24 @@ pub fn pairs_in(setups: [List<Int>]) -> Set<(Int, Int, Int, Int)> {
 }
 
 // The setups can be tested. With the kept ones, they have all that's required and every pair that
-// can be tested, and would lose some of that without any one of them.
-pub fn expect_good_cover(team: Team, setups: [List<Int>], kept: [List<Int>] = []) {
+// can be tested, and would lose some of that without any one of them. `room` is how many more
+// setups a limit allows. At 0 they may lack pairs, and below 0 each of them has to be required.
+pub fn expect_good_cover(
+  team: Team,
+  setups: [List<Int>],
+  kept: [List<Int>] = [],
+  room: Int? = none,
+) {
   testable = all_testable(team)
   all = kept + setups
   expect setups.all(setup => testable.has(setup))
   expect has_required(team, all)
-  expect pairs_in(all) == pairs_in(kept + testable)
+  expect pairs_in(all) == pairs_in(kept + testable) or (room is some(left) and left <= 0)
 
   for at in 0..setups.size {
     others = kept + setups[..at] + setups[at + 1..]
     expect pairs_in(others).size < pairs_in(all).size or not has_required(team, others)
+    if room is some(left) and left < 0 { expect not has_required(team, others) }
   }
 }
 
@@ -170,9 +187,10 @@ pub fn expect_good_round(team: Team, saved: [Job], jobs: [Job]) -> List<Text> {
   workable = all_workable(team)
   usable = saved.filter(job => workable.has(job.setup) and (job.is_done or runs(team, job)))
 
-  // The new jobs are just what's missing, and are numbered in worksheet order.
+  // The new jobs are just what's missing, as far as there's room, and go in worksheet order.
   added = jobs.filter(job => not saved.has(job))
-  expect_good_cover(team, added.map(job => job.setup), usable.map(job => job.setup))
+  room = team.limit.map(limit => (limit.to_int() else panic("too large")) - jobs.size)
+  expect_good_cover(team, added.map(job => job.setup), usable.map(job => job.setup), room)
   highest = saved.map(job => job.number.to_int() else panic("too large")).max() else 0
   for at, job in added {
     expect job == planned(highest + 1 + at, machine_of(job), job.setup) and runs(team, job)

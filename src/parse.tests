@@ -48,7 +48,7 @@ test "reads every kind of line, in any order" {
 }
 
 test "a team that's written out in any way is read back the same" (seed: Int) {
-  file = drawn_file.write(model.demanding_team(seed), seed)
+  file = drawn_file.write(each(model.demanding_team(seed), model.limited_team(seed)), seed)
   expect read_team(file.text) == file.team
 }
 

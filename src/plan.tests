@@ -20,6 +20,13 @@ test "every saved job is kept or dropped as the model says" (seed: Int) {
     == model.expect_good_round(team, saved, plan.jobs)
 }
 
+test "a limit doesn't change a plan that just fits it" (seed: Int) {
+  team = model.demanding_team(seed)
+  saved = model.random_round(team, seed)
+  plan = make_plan(team, saved)
+  expect make_plan(model.with_limit(team, max(plan.jobs.size, 1)), saved) == plan
+}
+
 fn team_with(rules: Str) -> Team {
   parse.read_team("""
     setting A: 0, 1

@@ -6,11 +6,13 @@ import ./model
 import ./parse
 
 test "all of a drawn file's printed plan agrees with the model" (seed: Int) {
-  expect_true_plan(drawn_file.write(model.demanding_team(seed), seed), [])
+  team = each(model.demanding_team(seed), model.limited_team(seed))
+  expect_true_plan(drawn_file.write(team, seed), [])
 }
 
 test "so does the plan of a file that has a saved round" (seed: Int) {
-  drawn_file.File { text, team } = drawn_file.write(model.demanding_team(seed), seed)
+  plain_team = each(model.demanding_team(seed), model.limited_team(seed))
+  drawn_file.File { text, team } = drawn_file.write(plain_team, seed)
   saved = model.random_round(team, seed)
   expect_true_plan(
     drawn_file.File { text: text + drawn_file.write_round(team, saved, seed), team },
@@ -109,12 +111,19 @@ fn expected_summary(team: Team, jobs: [Job], dropped: [Text]) -> List<Row> {
   all = model.pairs_in(model.all_workable(Team { ..team, forbidden: [] })).size
   workable = model.pairs_in(model.all_workable(team)).size
   covered = model.pairs_in(setups).size
+  left_out = model.pairs_in(setups + model.all_testable(team)).size - covered
+  split = if left_out == 0 {
+    ","
+  } else {
+    ": {left_out} because of the limit, and {workable - covered - left_out}"
+  }
+
   var rows: List<Row> = [
     ["# Summary"],
     ["{counted(setups.size, "setup")} for {counted(all, "pair")} of options:"],
     ["{covered} covered"],
     ["{all - workable} impossible, because of the forbidden combinations"],
-    ["{workable - covered} left uncovered, because no tester's machine can run them"],
+    ["{workable - covered} left uncovered{split} because no tester's machine can run them"],
   ]
 
   done = model.done_setups(team, jobs)
@@ -125,11 +134,11 @@ fn expected_summary(team: Team, jobs: [Job], dropped: [Text]) -> List<Row> {
 
   for line in dropped { rows.push([line]) }
 
-  // An option should be missing from the plan only if it hasn't been tested and can't be.
-  testable = done + model.all_testable(team)
+  // Unless the limit left pairs out, an option is missing only if it wasn't tested and can't be.
+  available = if left_out > 0 { setups } else { done + model.all_testable(team) }
   for at, setting in team.settings {
     for option, name in setting.options {
-      if testable.all(setup => setup[at] != option) {
+      if available.all(setup => setup[at] != option) {
         rows.push(["No setup has {setting.name} = {name}."])
       }
     }
@@ -229,6 +238,7 @@ fn hours(minutes: Int) -> Text {
 
 fn expected_coverage(team: Team, jobs: [Job]) -> List<Row> {
   workable = model.pairs_in(model.all_workable(team))
+  testable = model.pairs_in(model.all_testable(team))
   var rows: List<Row> = [["# Coverage"]]
   for a, first in team.settings {
     for b, second in team.settings {
@@ -236,7 +246,7 @@ fn expected_coverage(team: Team, jobs: [Job]) -> List<Row> {
       rows.push([first.name, second.name, "Where"])
       for x, left in first.options {
         for y, right in second.options {
-          rows.push([left, right, expected_status(jobs, workable, (a, x, b, y))])
+          rows.push([left, right, expected_status(jobs, workable, testable, (a, x, b, y))])
         }
       }
     }
@@ -248,6 +258,7 @@ fn expected_coverage(team: Team, jobs: [Job]) -> List<Row> {
 fn expected_status(
   jobs: [Job],
   workable: Set<(Int, Int, Int, Int)>,
+  testable: Set<(Int, Int, Int, Int)>,
   pair: (Int, Int, Int, Int),
 ) -> Text {
   (a, x, b, y) = pair
@@ -257,6 +268,7 @@ fn expected_status(
   }
 
   match numbers.size {
+    0 if testable.has(pair) => "left uncovered (limit)"
     0 if workable.has(pair) => "left uncovered"
     0 => "impossible"
     1 => "setup {numbers[0]}"
