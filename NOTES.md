@@ -19,7 +19,8 @@
    the limit only if a tester's machine could run it and the plan has no room left.
 4. Required setups are always included, even past the limit.
 5. Any other setup that adds no coverage is removed, unless it's done. Spare new setups go first,
-   and then spare planned ones, from the highest number down.
+   and then spare planned ones, from the highest number down. They go in another order only if the
+   plan wouldn't fit its limit in that one, and rule 3 or 10 needs it to.
 6. Each setup that isn't done is on exactly one worksheet, on a machine of that tester's that can
    run it. A done setup is on none.
 7. The same file always gives the same plan, so sheets that are printed separately agree.
@@ -56,8 +57,7 @@
 - Of the new setups that lose equally few pairs, one that meets the fewest `require` lines is left
   out. Required setups aren't merged or chosen again to fit the limit.
 - A planned setup isn't made spare by a new one that's left out, so its pairs never count as lost.
-- If there's a choice of spare planned setups, and only some choices let a plan that leaves no pair
-  out fit the limit, then the highest numbers go among those choices.
+- If leaving out a setup happens to make room for more, the last ones left out are put back.
 - One setup may meet several `require` lines. If several meet one line, the lowest number is marked.
 - If the rules forbid every setup, the plan has none, and every pair is impossible.
 - Only one mistake in a file is reported. Those in `setting` lines come before those in rules, and

@@ -97,9 +97,9 @@ pub fn Draft.is_spare(self, team: Team, position: Size) -> Bool {
 }
 
 // Removes setups until each one that's left is required or has a pair of its own. One pass is
-// enough, since removing a setup can't make another less needed.
-pub fn Draft.prune(edit self, team: Team) {
-  for position in reverse 0..@setups.size {
+// enough, since removing a setup can't make another less needed. Those before `start` all stay.
+pub fn Draft.prune(edit self, team: Team, start: Size = 0) {
+  for position in reverse start..@setups.size {
     if @is_spare(team, position) { _ = @remove(position) }
   }
 }

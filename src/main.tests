@@ -481,7 +481,8 @@ fn without_dropped(plan: Str) -> Text {
 }
 
 test "a saved plan stays the same, whichever setups are then marked done" (seed: Int) {
-  drawn_file.File { text, team } = drawn_file.write(model.demanding_team(seed), seed)
+  plain_team = each(model.demanding_team(seed), model.limited_team(seed), model.switches_team(seed))
+  drawn_file.File { text, team } = drawn_file.write(plain_team, seed)
   before = text + drawn_file.write_round(team, model.random_round(team, seed), seed)
   saved = text_for(before, :saved_lines)
   expect text_for("{text}\n{saved}", :whole_plan) == without_dropped(text_for(before, :whole_plan))

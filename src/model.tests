@@ -71,6 +71,18 @@ pub fn limited_team(seed: Int) -> Team {
   with_limit(demanding_team(seed), rng.between(1, 12))
 }
 
+// Four or five settings of two options, and no rules. Its setups often make each other spare.
+pub fn switches_team(seed: Int) -> Team {
+  var rng = random.stream(seed, 11)
+  settings = List.filled_by(rng.between(4, 5), at => {
+    Setting { name: "s{at}", options: ["off", "on"], change_minutes: 1 }
+  })
+
+  machine = Machine { tester: 0, name: "PC", runs: [] }
+  team = Team { settings, testers: ["Ann"], machines: [machine], test_minutes: 30 }
+  with_limit(team, rng.between(4, 6))
+}
+
 // Up to 23 saved jobs, in order. They take little notice of rules or machines, and some are equal.
 pub fn random_round(team: Team, seed: Int) -> List<Job> {
   var rng = random.stream(seed, 7), saved = List<Job>(), number = 0
@@ -182,14 +194,37 @@ pub fn done_setups(team: Team, saved: [Job]) -> List<List<Int>> {
   saved.filter(job => job.is_done and workable.has(job.setup)).map(job => job.setup)
 }
 
+// Those that add nothing and aren't done go, from the highest number down.
+fn without_spares(team: Team, jobs: [Job]) -> List<Job> {
+  var left = copy jobs
+  pair_count = pairs_in(jobs.map(job => job.setup)).size
+  for job in jobs.reversed() {
+    others = left.filter(other => other != job)
+    setups = others.map(other => other.setup)
+    if not job.is_done and pairs_in(setups).size == pair_count and has_required(team, setups) {
+      left = others
+    }
+  }
+
+  left
+}
+
 // The jobs are a right plan for this round. Returns its "Dropped" lines.
 pub fn expect_good_round(team: Team, saved: [Job], jobs: [Job]) -> List<Text> {
   workable = all_workable(team)
-  usable = saved.filter(job => workable.has(job.setup) and (job.is_done or runs(team, job)))
+  var usable = saved.filter(job => workable.has(job.setup) and (job.is_done or runs(team, job)))
 
-  // The new jobs are just what's missing, as far as there's room, and go in worksheet order.
   added = jobs.filter(job => not saved.has(job))
   room = team.limit.map(limit => (limit.to_int() else panic("too large")) - jobs.size)
+
+  // Spare jobs may only go in another order if the plan fits, and wouldn't in the usual one.
+  if room is some(left) and 0 <= left < without_spares(team, usable + added).size - jobs.size {
+    setups = jobs.map(job => job.setup)
+    expect pairs_in(setups) == pairs_in(setups + usable.map(job => job.setup))
+    usable.retain(job => job.is_done or jobs.has(job))
+  }
+
+  // The new jobs are just what's missing, as far as there's room, and go in worksheet order.
   expect_good_cover(team, added.map(job => job.setup), usable.map(job => job.setup), room)
   highest = saved.map(job => job.number.to_int() else panic("too large")).max() else 0
   for at, job in added {
@@ -198,17 +233,7 @@ pub fn expect_good_round(team: Team, saved: [Job], jobs: [Job]) -> List<Text> {
 
   expect added.map(job => team.machines[machine_of(job)].tester).is_sorted()
 
-  var expected = usable + added
-  pair_count = pairs_in(expected.map(job => job.setup)).size
-  for job in usable.reversed() {
-    others = expected.filter(other => other != job)
-    setups = others.map(other => other.setup)
-    if not job.is_done and pairs_in(setups).size == pair_count and has_required(team, setups) {
-      expected = others
-    }
-  }
-
-  expect jobs == expected
+  expect jobs == without_spares(team, usable + added)
   saved.filter(job => not jobs.has(job)).map(job => {
     reason = if not workable.has(job.setup) {
       "it's forbidden"

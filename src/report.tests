@@ -11,7 +11,7 @@ test "all of a drawn file's printed plan agrees with the model" (seed: Int) {
 }
 
 test "so does the plan of a file that has a saved round" (seed: Int) {
-  plain_team = each(model.demanding_team(seed), model.limited_team(seed))
+  plain_team = each(model.demanding_team(seed), model.limited_team(seed), model.switches_team(seed))
   drawn_file.File { text, team } = drawn_file.write(plain_team, seed)
   saved = model.random_round(team, seed)
   expect_true_plan(

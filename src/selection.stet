@@ -1,4 +1,5 @@
 // Decides which setups a plan has, within the team's limit.
+import ./cover
 import ./draft { Draft }
 import ./jobs { Job }
 import ./round
@@ -18,7 +19,18 @@ fn Selection.size(self) -> Int { @kept.size + @new_setups.size }
 pub fn select(team: Team, usable: [Job], wanted: [Setup]) -> Selection {
   whole = Selection(team, usable, wanted)
   if team.allows(whole.size()) { return whole }
-  cut_down(team, usable, rank(team, usable, wanted))
+  cut = cut_down(team, usable, rank(team, usable, wanted))
+  completed = cut.completed(team) else return cut
+
+  // Spare setups go in the usual order, unless the rest wouldn't fit.
+  usual = Selection(team, usable, needed_beside(team, usable, completed.new_setups))
+  if team.allows(usual.size()) { usual } else { completed }
+}
+
+fn needed_beside(team: Team, usable: [Job], new_setups: [Setup]) -> List<Setup> {
+  var draft = round.draft_of(team, usable, new_setups)
+  draft.prune(team, start: usable.size)
+  draft.setups[usable.size..]
 }
 
 // The new setups, with the required ones first. Of the others, the last loses the fewest pairs, and
@@ -48,6 +60,7 @@ fn least_needed(team: Team, draft: Draft, start: Size) -> Size? {
 }
 
 fn cut_down(team: Team, usable: [Job], ranking: Ranking) -> Selection {
+  // If a new setup could push its way into a full round, a plan would change once it was saved.
   is_full = not team.allows(round.without_spares(team, usable, []).size + 1)
   var count = if is_full { ranking.required_count } else { ranking.setups.size }
 
@@ -65,4 +78,44 @@ fn cut_down(team: Team, usable: [Job], ranking: Ranking) -> Selection {
   }
 
   selection
+}
+
+// Once these are saved, the setups that they lack may make so many of them spare that the whole
+// plan fits. Saving mustn't change a plan, so that one is looked for now.
+fn Selection.completed(self, team: Team) -> Selection? {
+  lacking = cover.choose_setups(team, @kept.map(job => job.setup) + @new_setups) catch _ {
+    panic("a required setup was left out")
+  }
+
+  whole = Selection { ..self, new_setups: @new_setups + lacking }
+  whole.thinned(team, whole.size())
+}
+
+// Removes spare setups from before `end`, so that none is spare and the rest fit. Marking a job
+// done changes which ones go, so this tries every choice, from the highest position down.
+fn Selection.thinned(self, team: Team, end: Size) -> Selection? {
+  draft = round.draft_of(team, @kept, @new_setups)
+  not_done = List.filled_by(@size(), at => at).filter(at => @kept.get(at)?.is_done != true)
+  spares = not_done.filter(at => draft.is_spare(team, at))
+  choices = spares.filter(at => at < end)
+  if not team.allows(@size() - choices.size) { return none }
+  if spares.is_empty() { return self }
+
+  for position in choices.reversed() {
+    if @without(position).thinned(team, position) is some(found) { return found }
+  }
+
+  none
+}
+
+// The new setups' positions follow the kept jobs'.
+fn Selection.without(self, position: Size) -> Selection {
+  var rest = copy self
+  if position < @kept.size {
+    _ = rest.kept.remove(position)
+  } else {
+    _ = rest.new_setups.remove(position - @kept.size)
+  }
+
+  rest
 }

@@ -30,6 +30,10 @@ fn team_with(rules: Str) -> Team {
   parse.read_team("setting A: 0, 1\nsetting B: 0, 1\nsetting C: 0, 1\nmachine Ann / PC\n{rules}")
 }
 
+fn all_planned(setups: [Setup]) -> List<Job> {
+  List.filled_by(setups.size, at => planned(at + 1, 0, setups[at]))
+}
+
 fn selected(team: Team, saved: [Job]) -> Selection {
   select(team, saved, cover.choose_setups(team, saved.map(job => job.setup)))
 }
@@ -43,9 +47,39 @@ test "required setups stay past the limit, and no other new one does" {
 }
 
 test "a new setup takes a planned one's place if the whole plan fits, and not if it's left out" {
-  setups = [[0, 0, 0], [0, 1, 1], [1, 0, 1], [1, 1, 1]]
-  saved = List.filled_by(4, at => planned(at + 1, 0, setups[at]))
+  saved = all_planned([[0, 0, 0], [0, 1, 1], [1, 0, 1], [1, 1, 1]])
   expect selected(team_with("limit 4 setups"), saved)
     == Selection { kept: saved[..3], new_setups: [[1, 1, 0]] }
   expect selected(team_with("limit 3 setups"), saved) == Selection { kept: saved, new_setups: [] }
+}
+
+test "a setup is put back if leaving it out made more room than was needed" {
+  team = parse.read_team(
+    "setting A: 0, 1, 2\nsetting B: 0, 1\nsetting C: 0, 1\nmachine Ann / PC\nlimit 5 setups"
+  )
+
+  saved = all_planned([[1, 1, 0], [1, 0, 1], [1, 1, 1], [1, 0, 0]])
+  expect selected(team, saved)
+    == Selection { kept: saved[2..], new_setups: [[0, 1, 0], [0, 0, 1], [2, 1, 1]] }
+}
+
+test "a plan that would be completed once it was saved is completed at once" {
+  team = team_with("setting D: 0, 1\nlimit 5 setups")
+  saved = all_planned([[1, 1, 1, 0], [1, 1, 1, 1]])
+  expect selected(Team { ..team, limit: none }, saved).size() == 6
+
+  first = selected(team, saved)
+  setups = first.kept.map(job => job.setup) + first.new_setups
+  model.expect_good_cover(team, setups)
+  expect setups.size == 5
+  expect selected(team, all_planned(setups))
+    == Selection { kept: all_planned(setups), new_setups: [] }
+}
+
+test "so is one that would only be completed once a setup was marked done" {
+  team = team_with("setting D: 0, 1\nlimit 5 setups")
+  var saved = all_planned([[0, 1, 0, 1], [0, 0, 0, 0], [0, 1, 1, 1], [0, 0, 1, 0], [0, 0, 1, 1]])
+  saved[4].is_done = each(false, true)
+  expect selected(team, saved)
+    == Selection { kept: saved[..2] + saved[4..], new_setups: [[1, 1, 1, 0], [1, 0, 0, 1]] }
 }
