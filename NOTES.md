@@ -54,8 +54,8 @@
   end with a comma only there.
 - A limit is written in digits, and may be of any size. A space comes before `setups` or `setup`,
   which is in lower case, like `min`.
-- Of the new setups that lose equally few pairs, one that meets the fewest `require` lines is left
-  out. Required setups aren't merged or chosen again to fit the limit.
+- If required setups would take a plan past its limit, those that meet several `require` lines stay
+  instead, where that makes it shorter, even if it loses more pairs. Setups aren't merged to fit.
 - A planned setup isn't made spare by a new one that's left out, so its pairs never count as lost.
 - If leaving out a setup happens to make room for more, the last ones left out are put back.
 - One setup may meet several `require` lines. If several meet one line, the lowest number is marked.

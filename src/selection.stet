@@ -3,7 +3,7 @@ import ./cover
 import ./draft { Draft }
 import ./jobs { Job }
 import ./round
-import ./setups { Setup }
+import ./setups { Setup, matches }
 import ./team { Team }
 
 pub data Selection { kept: List<Job>, new_setups: List<Setup> }
@@ -19,7 +19,15 @@ fn Selection.size(self) -> Int { @kept.size + @new_setups.size }
 pub fn select(team: Team, usable: [Job], wanted: [Setup]) -> Selection {
   whole = Selection(team, usable, wanted)
   if team.allows(whole.size()) { return whole }
-  cut = cut_down(team, usable, rank(team, usable, wanted))
+
+  var cut = cut_down(team, usable, rank(team, usable, wanted))
+  if not team.allows(cut.size()) {
+    // A setup that met several `require` lines may have gone, and left one needed for each.
+    favored = few_for_required(team, usable, wanted)
+    shorter = cut_down(team, usable, rank(team, usable, wanted, favored))
+    if shorter.size() < cut.size() { cut = shorter }
+  }
+
   completed = cut.completed(team) else return cut
 
   // Spare setups go in the usual order, unless the rest wouldn't fit.
@@ -37,10 +45,14 @@ fn needed_beside(team: Team, usable: [Job], new_setups: [Setup]) -> List<Setup> 
 // so does each earlier one once those after it have gone.
 data Ranking { setups: List<Setup>, required_count: Size }
 
-fn rank(team: Team, usable: [Job], wanted: [Setup]) -> Ranking {
-  var draft = round.draft_of(team, usable, wanted), left_out = List<Setup>()
-  while least_needed(team, draft, usable.size) is some(position) {
-    left_out.push(draft.remove(position))
+// The favored setups are some of the wanted ones, and only go once no other can.
+fn rank(team: Team, usable: [Job], wanted: [Setup], favored: [Setup] = []) -> Ranking {
+  others = wanted.filter(setup => not favored.has(setup))
+  var draft = round.draft_of(team, usable, favored + others), left_out = List<Setup>()
+  for start in [usable.size + favored.size, usable.size] {
+    while least_needed(team, draft, start) is some(position) {
+      left_out.push(draft.remove(position))
+    }
   }
 
   required = draft.setups[usable.size..]
@@ -57,6 +69,21 @@ fn least_needed(team: Team, draft: Draft, start: Size) -> Size? {
   }
 
   best?.1
+}
+
+// Meets the `require` lines that no saved job does, each time with the setup that meets the most.
+fn few_for_required(team: Team, usable: [Job], wanted: [Setup]) -> List<Setup> {
+  var unmet = team.required.map(required => required.pattern), chosen = List<Setup>()
+  unmet.retain(pattern => not usable.any(job => matches(job.setup, pattern)))
+  while not unmet.is_empty() {
+    best = wanted.max_by(setup => unmet.count(pattern => matches(setup, pattern)))
+      else panic("a wanted setup meets each line that's left")
+
+    unmet.retain(pattern => not matches(best, pattern))
+    chosen.push(best)
+  }
+
+  chosen
 }
 
 fn cut_down(team: Team, usable: [Job], ranking: Ranking) -> Selection {

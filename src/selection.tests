@@ -46,6 +46,12 @@ test "required setups stay past the limit, and no other new one does" {
   expect selected(team, saved) == Selection { kept: saved, new_setups: [[0, 0, 1]] }
 }
 
+test "the limit isn't passed for two required lines that one of the setups meets" {
+  (a, b) = (each(0, 1), each(0, 1))
+  team = team_with("forbid C = 1\nlimit 1 setup\nrequire A = {a}\nrequire B = {b}")
+  expect selected(team, []).new_setups == [[a, b, 0]]
+}
+
 test "a new setup takes a planned one's place if the whole plan fits, and not if it's left out" {
   saved = all_planned([[0, 0, 0], [0, 1, 1], [1, 0, 1], [1, 1, 1]])
   expect selected(team_with("limit 4 setups"), saved)
