@@ -81,9 +81,12 @@ pub fn make_plan(team: Team, saved: [Job]) -> Plan {
   claim if succeeds { are_true_drops(team, saved, result.jobs, result.dropped) }
   claim if succeeds { heeds_limit(team, saved, result.jobs) }
 
-  // A plan that has been saved comes back as it was.
+  // A plan that has been saved comes back as it was, unless it left pairs out and now leaves none.
+  // `select` takes care never to cut a plan that would, but that's only tested.
   claim if is_good(team, saved) {
-    succeeds and result.jobs == saved and result.dropped.is_empty()
+    succeeds
+      and ((result.jobs == saved and result.dropped.is_empty())
+        or completes(team, saved, result.jobs))
   }
 
   usable = round.usable(team, saved)
@@ -92,8 +95,10 @@ pub fn make_plan(team: Team, saved: [Job]) -> Plan {
   jobs = kept + share.share_out(team, kept, new_setups, round.highest_number(saved))
   plan = checked_plan(team, saved, jobs) else panic("the search proposed a plan that breaks a rule")
   proof required_are_possible(team, saved, plan.jobs)
-  prove if is_good(team, saved) { plan.jobs == saved } by {
-    a_good_round_needs_no_change(team, saved, plan.jobs)
+  prove if is_good(team, saved) and has_all_testable(team, setups_in(saved)) {
+    plan.jobs == saved
+  } by {
+    a_complete_round_needs_no_change(team, saved, plan.jobs)
   }
 
   plan
@@ -120,18 +125,40 @@ fn checked_plan(team: Team, saved: [Job], jobs: List<Job>) -> Plan? {
   claim if result is some(plan) { plan.jobs == jobs }
   claim if result is some(plan) { are_true_drops(team, saved, jobs, plan.dropped) }
   claim (result is not none)
-    == (is_good(team, jobs) and goes_on_from(team, saved, jobs) and heeds_limit(team, saved, jobs))
+    == (is_good(team, jobs)
+      and goes_on_from(team, saved, jobs)
+      and heeds_limit(team, saved, jobs)
+      and is_steady(team, saved, jobs))
+
+  entries = try checked_entries(team, jobs)
+  passes = round.check_changes(team, saved, jobs)
+    and check_limit(team, saved, jobs)
+    and (check_complete(entries) or jobs == saved or checked_entries(team, saved) is none)
+  if not passes { return none }
+  Plan { dropped: round.dropped(team, saved, jobs), jobs, entries }
+}
+
+fn checked_entries(team: Team, jobs: [Job]) -> List<Entry>? {
+  claim if result is some(entries) { is_true_account(team, setups_in(jobs), entries) }
+  claim (result is not none) == is_good(team, jobs)
 
   if not check_order(jobs) or not jobs.all(job => check_job(team, job)) { return none }
   setups = jobs.map(job => job.setup)
   entries = coverage.account(team, setups)
   passes = check_required(team, setups)
     and check_needed(team, jobs, entries)
-    and (entries.all(entry => entry.status is not :left_out) or not team.allows(jobs.size + 1))
-    and check_limit(team, saved, jobs)
-    and round.check_changes(team, saved, jobs)
-  if not passes { return none }
-  Plan { dropped: round.dropped(team, saved, jobs), jobs, entries }
+    and (check_complete(entries) or not team.allows(jobs.size + 1))
+  if passes { entries } else { none }
+}
+
+fn check_complete(entries: [Entry]) -> Bool {
+  claim every team: Team {
+    every setups: List<Setup> {
+      if is_true_account(team, setups, entries) { result == has_all_testable(team, setups) }
+    }
+  }
+
+  entries.all(entry => entry.status is not :left_out)
 }
 
 fn check_order(jobs: [Job]) -> Bool {

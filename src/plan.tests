@@ -93,3 +93,10 @@ test "the checks let a plan leave pairs out only if it's full, and pass the limi
   expect passes(rules, good[..2])
   expect not passes(rules, good[..3])
 }
+
+test "the checks refuse to change a full round, unless no pair is then left out" {
+  saved = [planned(1, 0, [0, 0, 0]), planned(2, 0, [0, 0, 1]), planned(3, 0, [0, 1, 0])]
+  team = team_with("limit 3 setups")
+  expect checked_plan(team, saved, saved) is not none
+  expect checked_plan(team, saved, saved[1..] + [planned(4, 0, [1, 0, 0])]) is none
+}

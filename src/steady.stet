@@ -1,6 +1,16 @@
 // Once a plan is saved, planning again leaves it as it is, however much of it is done by then.
 part of plan
 
+// A good saved round is never changed into another that leaves pairs out.
+spec fn is_steady(team: Team, saved: [Job], jobs: [Job]) -> Bool {
+  if is_good(team, saved) { jobs == saved or has_all_testable(team, setups_in(jobs)) } else { true }
+}
+
+// The saved jobs left out a pair that can be tested, and these leave out none.
+spec fn completes(team: Team, saved: [Job], jobs: [Job]) -> Bool {
+  not has_all_testable(team, setups_in(saved)) and has_all_testable(team, setups_in(jobs))
+}
+
 // They're the same jobs, except that some planned ones may now be done.
 spec fn is_progress(before: [Job], after: [Job]) -> Bool {
   before.size == after.size and every at, job in before {
@@ -14,8 +24,9 @@ pub proof fn marking_done_keeps_a_plan_good(team: Team, jobs: [Job], saved: [Job
   claim is_good(team, saved)
 }
 
-proof fn a_good_round_needs_no_change(team: Team, saved: [Job], jobs: [Job]) {
+proof fn a_complete_round_needs_no_change(team: Team, saved: [Job], jobs: [Job]) {
   require is_good(team, saved), is_good(team, jobs), goes_on_from(team, saved, jobs)
+  require has_all_testable(team, setups_in(saved))
   claim jobs == saved
 
   // The saved jobs lack nothing, so none may be added. Each is done or needed, so none may go.
