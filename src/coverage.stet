@@ -63,16 +63,17 @@ fn entry_for(team: Team, setups: [Setup], pair: Pair) -> Entry {
   }
 
   if not positions.is_empty() { return Entry { pair, status: :covered(positions) } }
-  liked = List.filled(team.settings.size, 0)
-  status: Status = if solver.find_workable(team, pair.pattern(), liked) is none {
-    :impossible
-  } else if solver.find_testable(team, pair.pattern(), liked) is none {
-    :no_machine
-  } else {
-    :left_out
-  }
 
-  Entry { pair, status }
+  // A limit can leave out most pairs, and a search is much quicker from a setup that's allowed.
+  liked = setups.first() else List.filled(team.settings.size, 0)
+  example = solver.find_workable(team, pair.pattern(), liked)
+    else return Entry { pair, status: :impossible }
+
+  can_test = team.machines.any(machine => {
+    solver.find_workable(team, machine.runs + pair.pattern(), example) is not none
+  })
+
+  Entry { pair, status: if can_test { :left_out } else { :no_machine } }
 }
 
 pub data Totals { covered: Int, impossible: Int, no_machine: Int, left_out: Int }
