@@ -7,8 +7,9 @@
 - **May a new setup take a planned one's place in a round that's full?** A plan that already fits
   has to stay as it is today, even if it does that. So it may, but only if the plan then fits and
   leaves no pair out. A plan that would change in that way once it was saved would break rule 10, so
-  it's changed at once, though the ticket speaks only of leaving setups out. The alternative is
-  simpler: a full round never changes, even if its plan without the limit would fit.
+  it's changed at once, though the ticket speaks only of leaving setups out. That can drop a planned
+  setup, as adding nothing, that would have stayed with no limit. The alternative is simpler: a full
+  round never changes, even if its plan without the limit would fit.
 
 ## Rules that must always hold
 1. No setup in the plan contains a forbidden combination, even one that's done.

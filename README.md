@@ -35,6 +35,7 @@ read, and 3 if the plan couldn't be written. A closed pipe, as with `| head`, en
 |-|-|
 | `setting` | A setting's options, and how long it takes to change between them (1 min if not given). There have to be at least two settings. |
 | `testing` | How long it takes to test one setup (30 min if not given). |
+| `limit` | How many setups there's time for, as in `limit 20 setups`. See below. |
 | `forbid` | No setup may meet all of these conditions at once. |
 | `require` | Some setup has to have these options. Any setting that it leaves out is chosen for you. |
 | `machine` | A tester, one of their machines, and the conditions that its setups have to meet, if any. There has to be at least one. |
@@ -51,7 +52,7 @@ A pair is two options of different settings. Each one is:
 - **impossible**, if no setup could have it and avoid the forbidden combinations. Above, that
   includes JAWS with Safari, though no single line says so; or
 - **left uncovered**, if it's workable, but no done setup has it and no machine can run it, like
-  VoiceOver with Chrome above.
+  VoiceOver with Chrome above, or if a limit leaves no room for it.
 
 The list is short and the order is quick, but neither is sure to be the best possible. A file like
 the example takes well under a second, and 6 to 30 settings of 10 options take a few seconds. With
@@ -104,24 +105,44 @@ setup out and prints the same line on standard error, so read it before you repl
 `--save` can't be used with `--tester`. If you add a setting, or remove or rename an option, bring
 the saved lines up to date too, or they're mistakes.
 
+## Limiting the number of setups
+
+If the plan would pass the file's limit, new setups are left out one at a time, each time one that
+loses the fewest pairs. A pair that no setup then has, though a machine could run it, is shown as
+`left uncovered (limit)`. With `limit 12 setups` in examples/team.txt, the third total is:
+
+    16 left uncovered: 14 because of the limit, and 2 because no tester's machine can run them
+
+- **Required setups always stay,** even if that takes the plan past its limit.
+- **Done and planned setups count,** and dropped ones don't. If those that stay fill the limit or
+  pass it, there's no room for new ones. To cut a saved round, delete `planned` lines.
+- **A plan that already fits doesn't change.** As without a limit, a planned setup is dropped if new
+  ones in the plan have all of its pairs.
+- Now and then, a cut plan can get back every pair within the limit, by trading a few setups for
+  others. You're then given that plan.
+
+Planning can take two or three times as long if the limit cuts it.
+
 ## How sure it is
 
 **Proved,** for every run that finishes:
-- **Reading.** Only blank lines and comments are skipped. Each `setting`, `forbid`, `require` and
-  `machine` line becomes part of the team, none is made up, and no tester is listed twice. A setting
-  has just its listed options. A condition has just those that are listed after `=`, or just the
-  others after `!=`. Each `done` or `planned` line becomes a saved setup with its number, machine
-  and options, none is made up, and no two share a number. Telling where a comment starts and which
-  keyword a line has, reading times, deciding whether two spellings are one name, and refusing
-  unusual line breaks and repeated settings or options, or `|` and `!=` where they aren't allowed,
-  are only tested, as is that a good file is accepted.
+- **Reading.** Only blank lines and comments are skipped. Each `setting`, `forbid`, `require`,
+  `machine` and `limit` line becomes part of the team, none is made up, and no tester is listed
+  twice. A setting has just its listed options, and a limit is its written number, from 1 up. A
+  condition has just the options that are listed after `=`, or just the others after `!=`. Each
+  `done` or `planned` line becomes a saved setup with its number, machine and options, none is made
+  up, and no two share a number. Telling where a comment starts and which keyword a line has,
+  reading times, deciding whether two spellings are one name, and refusing unusual line breaks and
+  repeated settings, options or limits, or `|` and `!=` where they aren't allowed, are only tested,
+  as is that a good file is accepted.
 - **Refusing.** Once it's read, a file is refused only for a `require` line that no allowed setup on
   any machine can meet, and no allowed done setup does. The message has that line's number and the
   true reason.
 - **Coverage.** Every pair has exactly one entry in the coverage table. A covered pair's entry names
   just the setups that have it, once each. A pair is called impossible only if no allowed setup has
-  it, and left uncovered only if an allowed setup has it and none in the plan does. Each of the
-  three totals counts just the pairs of its kind.
+  it, and left uncovered only if an allowed setup has it and none in the plan does. It's put
+  down to the limit just if some machine could run it, too. Each of the three totals, and each part
+  of the third, counts just the pairs of its kind.
 - **Worksheets.** A done setup is on none. Any other is on exactly one, that of the tester whose
   machine it's on, and a sheet that's printed alone has the same text. A step starts from that
   machine's step before, or else from its last done setup in the list, and takes the sum of the
@@ -140,22 +161,26 @@ program would stop and print no plan.
 - Every required setup is included.
 - Each setup that isn't done is the only one that has some pair, or the only one that meets some
   `require` line.
-- No pair is left uncovered if some machine could run it.
+- No pair is left uncovered if some machine could run it, unless the plan fills or passes its limit.
+- A plan passes its limit only if each new setup is the only one that meets some `require` line.
+- A saved round that passes all of the above as a plan either stays as it is, or becomes a plan that
+  leaves no pair to the limit.
 - Setups are listed by number, and no number is used twice.
 - A saved setup is in the plan unchanged, unless there's a reason to drop it. Any other setup is
   planned, is numbered above all the saved ones, and adds something that they lack, not counting
   those that are forbidden or can't be run.
 
 It's proved to follow from those checks that each saved setup is either kept or listed as dropped,
-with its true reason. It also follows that a plan's setups come back as they were if they're saved,
-whichever are marked done, with none added or dropped. That the printed lines read back as those
-setups is only tested.
+with its true reason. It also follows that if a plan leaves no pair to the limit, its setups come
+back as they were if they're saved, whichever are marked done, with none added or dropped. For a
+plan that does leave some, that's only tested. So is that the printed lines read back as its setups.
 
 **Checked by the compiler:** making and printing the plan can't use a clock, a fresh random seed or
 anything else outside the file. So one build always gives the same plan for it.
 
 **Only tested,** beside the above: the command line and exit codes; that the search always passes
-those checks, and that nothing crashes; which spare planned setup goes first; that new numbers
-follow on in worksheet order; and that the list is short and the sharing good. Small random teams
-and rounds are written out as files, with awkward names, spacing and order. Each has to read back
-the same, and every line of its printed plan is compared with what trying every setup gives.
+those checks, and that nothing crashes; which spare planned setup goes first; that each setup that's
+left out loses the fewest pairs; that a limit doesn't change a plan that fits; that new numbers
+follow on in worksheet order; and that the list is short and the sharing good. Small random teams,
+limits and rounds are written out as files, with awkward names, spacing and order. Each has to read
+back the same, and every line of its printed plan is compared with what trying every setup gives.

@@ -516,11 +516,21 @@ test "a name with a lone # is saved so that it doesn't start a comment" {
 
 const readme: [u8] = embed "../README.md"
 
+fn readme_examples(heading: Str) -> List<Text> {
+  sections = (readme.utf8() else panic("not UTF-8")).split_text("\n## ").list()
+  section = sections.first_where(text => text.starts_with(heading)) else panic("no such heading")
+  blocks = section.split_text("\n\n").filter(block => block.starts_with("    "))
+  blocks.map(block => "{block.replace("    ", "")}\n")
+}
+
+test "a limit cuts the example as README.md says" {
+  [total] = readme_examples("Limiting the number of setups") else panic("it has one example")
+  expect text_for(concat([example, "limit 12 setups"]), :whole_plan).contains("\n  {total}")
+}
+
 test "a round goes as README.md says" {
-  walk = (readme.utf8() else panic("not UTF-8")).split_text("## Keeping a round going").list()[1]
-  blocks = walk.split_text("\n\n").filter(block => block.starts_with("    "))
   [team, first, progress, second] =
-    blocks.map(block => "{block.replace("    ", "")}\n") else panic("the walk has four examples")
+    readme_examples("Keeping a round going") else panic("the walk has four examples")
 
   expect text_for(team, :saved_lines) == first
   marked = team + first.replace("planned 1", "done 1")
