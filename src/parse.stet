@@ -105,8 +105,8 @@ fn split_lines(text: Str) -> List<Line> {
     word = first_word(content)
     keyword = keyword_named(word) else fail Mistake {
       line_number: index + 1,
-      message: "a line starts with setting, forbid, require, machine, testing, limit, done or planned,"
-        + " not \"{word}\"",
+      message: "a line starts with setting, forbid, require, machine, testing, limit,"
+        + " done or planned, not \"{word}\"",
     }
 
     lines.push(Line { number: index + 1, keyword, rest: unicode.trim(content[word.size..]) })

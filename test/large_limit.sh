@@ -14,7 +14,7 @@ awk 'BEGIN {
 head -n 7 plan
 grep -q '^150 setups for 43,500 pairs' plan
 
-# The limit isn't blamed for the pairs that large.sh's plan lacks too, and the totals are the table's.
+# The limit isn't blamed for pairs that large.sh's plan lacks too, and the totals match the table.
 [ "$(grep -c '  impossible$' plan)" = 200 ]
 [ "$(grep -c '  left uncovered$' plan)" = 289 ]
 left_out=$(grep -c '  left uncovered (limit)$' plan)
