@@ -140,9 +140,9 @@ Planning can take two or three times as long if the limit cuts it.
   true reason.
 - **Coverage.** Every pair has exactly one entry in the coverage table. A covered pair's entry names
   just the setups that have it, once each. A pair is called impossible only if no allowed setup has
-  it, and left uncovered only if an allowed setup has it and none in the plan does. It's put
-  down to the limit just if some machine could run it, too. Each of the three totals, and each part
-  of the third, counts just the pairs of its kind.
+  it, and left uncovered only if an allowed setup has it and none in the plan does. Such a pair is
+  put down to the limit if some machine could run it, and otherwise to the machines. Each of the
+  three totals, and each part of the third, counts just the pairs of its kind.
 - **Worksheets.** A done setup is on none. Any other is on exactly one, that of the tester whose
   machine it's on, and a sheet that's printed alone has the same text. A step starts from that
   machine's step before, or else from its last done setup in the list, and takes the sum of the
@@ -163,24 +163,29 @@ program would stop and print no plan.
   `require` line.
 - No pair is left uncovered if some machine could run it, unless the plan fills or passes its limit.
 - A plan passes its limit only if each new setup is the only one that meets some `require` line.
-- A saved round that passes all of the above as a plan either stays as it is, or becomes a plan that
-  leaves no pair to the limit.
+- If the saved setups already meet the rules above, the plan has just those setups. The exception
+  is that a round that leaves pairs out because of the limit may become one that doesn't.
 - Setups are listed by number, and no number is used twice.
-- A saved setup is in the plan unchanged, unless there's a reason to drop it. Any other setup is
-  planned, is numbered above all the saved ones, and adds something that they lack, not counting
-  those that are forbidden or can't be run.
+- A saved setup is in the plan unchanged, unless one of the three reasons to drop it applies.
+- A new setup is planned, and is numbered above all the saved ones. It adds something that they
+  lack, not counting those that are forbidden or can't be run.
 
 It's proved to follow from those checks that each saved setup is either kept or listed as dropped,
-with its true reason. It also follows that if a plan leaves no pair to the limit, its setups come
-back as they were if they're saved, whichever are marked done, with none added or dropped. For a
-plan that does leave some, that's only tested. So is that the printed lines read back as its setups.
+with its true reason. It also follows that saving a plan, and marking any of it done, changes none
+of its setups. That's only tested for a plan that leaves pairs out because of the limit. It's also
+only tested that the lines that `--save` prints read back as the same setups.
+
+The checks don't show that a plan had to pass its limit: fewer setups might meet the same `require`
+lines. And "it adds nothing" is true of the plan that's printed, so a limit can drop a planned setup
+that would have stayed without one.
 
 **Checked by the compiler:** making and printing the plan can't use a clock, a fresh random seed or
 anything else outside the file. So one build always gives the same plan for it.
 
 **Only tested,** beside the above: the command line and exit codes; that the search always passes
 those checks, and that nothing crashes; which spare planned setup goes first; that each setup that's
-left out loses the fewest pairs; that a limit doesn't change a plan that fits; that new numbers
-follow on in worksheet order; and that the list is short and the sharing good. Small random teams,
-limits and rounds are written out as files, with awkward names, spacing and order. Each has to read
-back the same, and every line of its printed plan is compared with what trying every setup gives.
+left out loses the fewest pairs, as far as `require` lines allow; that a limit doesn't change a plan
+that fits; that new numbers follow on in worksheet order; and that the list is short and the sharing
+good. Small random teams, limits and rounds are written out as files, with awkward names, spacing
+and order. Each has to read back the same, and every line of its printed plan is compared with what
+trying every setup gives.
