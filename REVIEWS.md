@@ -87,3 +87,58 @@ I saw each of these. They look deliberate, or follow from the rules, but could h
 - Good and bad `limit` lines, a 60-digit limit, the same content twice, a saved line cut short, an
   empty file, a link, a pipe, and the program piped into itself.
 - 30 settings of 10 options, 100 of 2, and 2 of 60, with and without a limit: 12 s at most.
+
+## 2027-01-07, second review, at 2fcf163: no new bug
+The code hasn't changed since the review above, so its two bugs are still open. I looked at what it
+left alone: the sharing, the worksheets, the list's length, many rules or machines, and slips made
+in editing a round by hand.
+
+### For the owner to decide
+I saw each of these. They look deliberate, or follow from the rules, but could hurt a user.
+1. **Saving again loses the comments on saved lines.** `done 1 …  # two bugs filed` comes back from
+   `--save` without its comment, and README.md says to put that in place of the old line.
+2. **A name like `Lab PC # 2` silently loses the rest of its line.** With
+   `machine Ann / Lab PC # 2: System = Windows`, Ann is told to run macOS on `Lab PC`. And
+   `setting Theme: Default, Contrast # 1, Contrast # 2` has just `Default` and `Contrast`.
+3. **A worksheet can hide a reinstall.** Say that Ann did setup 1 on Windows and then 2 on macOS,
+   and a new `forbid` line drops 2. Her next Windows setup is "after 2 min of changes", with no note
+   on the system, though the PC has macOS. A misspelt machine in a `done` line is accepted too, and
+   the real machine then doesn't start from that setup.
+4. **`--tester` doesn't say what was dropped.** A tester who prints only their own sheet isn't told,
+   even on standard error, that one of their saved setups has gone.
+5. **Raising a limit can cover fewer pairs.** With `limit 9 setups`, this round covers all 66 pairs
+   that the machine can run, and drops 3 and 7. With 10 it keeps them, as the ticket asks, and
+   leaves 3 pairs to the limit. That happened in 13 of the 129,059 plans below, all saved rounds.
+
+       setting A (60 min): 0, 1, 2
+       setting B (15 min): 0, 1, 2
+       setting C (3 min): 0, 1, 2
+       setting D: 0, 1, 2
+       setting E: 0, 1, 2, 3
+       machine Ann / PC: E = 1
+       planned 1 Ann / PC: A = 1, B = 0, C = 1, D = 0, E = 1
+       planned 3 Ann / PC: A = 1, B = 1, C = 0, D = 1, E = 1
+       planned 4 Ann / PC: A = 0, B = 1, C = 1, D = 1, E = 1
+       done 6 Ann / PC: A = 0, B = 2, C = 0, D = 0, E = 1
+       planned 7 Ann / PC: A = 2, B = 2, C = 1, D = 0, E = 1
+       done 9 Ann / PC: A = 2, B = 0, C = 0, D = 1, E = 1
+
+6. **The sharing can leave in a reinstall that isn't needed.** In the worst of 600 teams, with 8
+   machines and 20 setups, one tester had a 2-hour reinstall. The four testers' times were 62, 238,
+   140 and 27 min, where moving 8 setups to other machines gives 62, 157, 106 and 27.
+7. **Very many rules can take longer than README.md says.** With 20 settings of 10 options and 1,492
+   random two-option `forbid` lines, a plan took 19 s, and 87 s with `limit 20 setups`. With 2,786
+   such lines and no limit, I stopped it after 150 s. Files of up to 12 settings of 6 options and
+   about 500 such lines took under 3 s, so I don't expect a real team to meet this.
+
+### What else I tried, and found right
+- Every line of the worksheets of 6,000 small teams and rounds, alone and in the whole plan, and the
+  new setups' numbers, against a separate check. The sharing was the best possible in all but 50 of
+  the 5,843 that I solved exactly.
+- 600 medium teams against separate searches. The list was at most one setup longer, in 3 of them,
+  and the sharing was within 3% in 568. In 384 teams built from a known sharing, it was never worse.
+- 129,059 plans with limits and 3 to 6 settings, in rounds. Nothing crashed, no pair was left to a
+  limit that had room, and neither saving, marking done nor a limit that fits changed a plan.
+- 56 large files, with up to 200 machines, 200 `require` lines or 4,000 setups: 12 s at most. Rules
+  that contradict each other, hidden among 40 unrelated settings: 7 s at most.
+- Missing, empty and repeated flags, two files, a folder, and closed standard input or output.
