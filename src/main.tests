@@ -796,3 +796,25 @@ test "a mistake in a limit exits with 1, and prints no plan" with scenarios {
       == CommandResult { exit_code: 1, stderr: "combos: line 5: the limit is given twice\n" }
   })
 }
+
+// Each machine varies just the browser and one other setting, so the plan has 60 setups.
+const narrow_machines = """
+  setting Browser: Chrome, Firefox, Edge
+  setting Reader: Off, NVDA, JAWS, Narrator, SuperNova, ZoomText
+  setting Zoom: 100%, 125%, 150%, 200%, 300%, 400%
+  setting Theme: Default, Dark, Aquatic, Desert, Dusk, Night sky
+  setting Input: Mouse, Keyboard, Touch, Voice, Switch, Eye gaze
+  machine Ann / PC: Zoom = 100%, Theme = Default, Input = Mouse
+  machine Bo / PC: Reader = Off, Theme = Default, Input = Mouse
+  machine Cy / PC: Reader = Off, Zoom = 100%, Input = Mouse
+  machine Di / PC: Reader = Off, Zoom = 100%, Theme = Default
+
+  """
+
+test "a long round comes straight back, though a new machine could replace most of it" {
+  saved = text_for(narrow_machines, :saved_lines)
+  expect saved.lines().size == 60
+
+  input = "{narrow_machines}{saved}machine Ed / Lab\nlimit 45 setups\n"
+  expect text_for(input, :saved_lines) == saved
+}
