@@ -818,3 +818,114 @@ test "a long round comes straight back, though a new machine could replace most 
   input = "{narrow_machines}{saved}machine Ed / Lab\nlimit 45 setups\n"
   expect text_for(input, :saved_lines) == saved
 }
+
+test "a round that passes its limit stays, even if the plan with no limit would fit" {
+  saved = text_for(narrow_machines, :saved_lines)
+  input = "{narrow_machines}{saved}machine Ed / Lab\n"
+  expect text_for(input, :saved_lines).lines().size == 46
+  expect text_for("{input}limit 46 setups\n", :saved_lines) == saved
+}
+
+const four_planned = """
+  setting System: Windows, macOS
+  setting Browser: Chrome, Firefox
+  setting Zoom: 100%, 200%
+  limit 5 setups
+  machine Ann / PC
+  machine Bo / Laptop: System = macOS, Browser = Chrome, Zoom = 200%
+  planned 1 Bo / Laptop: System = macOS, Browser = Chrome, Zoom = 200%
+  planned 2 Ann / PC: System = Windows, Browser = Chrome, Zoom = 100%
+  planned 3 Ann / PC: System = Windows, Browser = Chrome, Zoom = 200%
+  planned 4 Ann / PC: System = macOS, Browser = Firefox, Zoom = 200%
+
+  """
+
+test "a cut leaves out a new setup, and doesn't trade planned ones for others" {
+  saved = text_for(four_planned, :saved_lines)
+  expect saved.lines().size == 5 and saved.lines()[..4] == four_planned.lines()[6..]
+  expect text_for(four_planned, :worksheet("Bo")) == """
+    # Worksheet for Bo
+
+    1 setup: about 30 min of testing and 0 min of reconfiguring.
+
+    [ ] Setup 1 on Laptop
+        System   macOS
+        Browser  Chrome
+        Zoom     200%
+        Notes:
+
+    """
+}
+
+test "a round that fills its limit stays, though as many other setups would cover more" {
+  input = four_planned.replace("limit 5", "limit 4")
+  expect text_for(input, :whole_plan) == """
+    # Summary
+
+    4 setups for 12 pairs of options:
+      9 covered
+      0 impossible, because of the forbidden combinations
+      3 left uncovered: 3 because of the limit, and 0 because no tester's machine can run them
+
+    # Setups
+
+    Setup  Tester  Machine  System   Browser  Zoom
+    1      Bo      Laptop   macOS    Chrome   200%
+    2      Ann     PC       Windows  Chrome   100%
+    3      Ann     PC       Windows  Chrome   200%
+    4      Ann     PC       macOS    Firefox  200%
+
+    # Worksheet for Ann
+
+    3 setups: about 1 h 30 min of testing and 3 min of reconfiguring.
+
+    [ ] Setup 2 on PC
+        System   Windows
+        Browser  Chrome
+        Zoom     100%
+        Notes:
+
+    [ ] Setup 3 on PC, after 1 min of changes
+        System   Windows
+        Browser  Chrome
+        Zoom     200%     (change from 100%)
+        Notes:
+
+    [ ] Setup 4 on PC, after 2 min of changes
+        System   macOS    (change from Windows)
+        Browser  Firefox  (change from Chrome)
+        Zoom     200%
+        Notes:
+
+    # Worksheet for Bo
+
+    1 setup: about 30 min of testing and 0 min of reconfiguring.
+
+    [ ] Setup 1 on Laptop
+        System   macOS
+        Browser  Chrome
+        Zoom     200%
+        Notes:
+
+    # Coverage
+
+    System   Browser  Where
+    Windows  Chrome   setups 2, 3
+    Windows  Firefox  left uncovered (limit)
+    macOS    Chrome   setup 1
+    macOS    Firefox  setup 4
+
+    System   Zoom  Where
+    Windows  100%  setup 2
+    Windows  200%  setup 3
+    macOS    100%  left uncovered (limit)
+    macOS    200%  setups 1, 4
+
+    Browser  Zoom  Where
+    Chrome   100%  setup 2
+    Chrome   200%  setups 1, 3
+    Firefox  100%  left uncovered (limit)
+    Firefox  200%  setup 4
+
+    """
+}
