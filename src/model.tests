@@ -209,10 +209,20 @@ fn without_spares(team: Team, jobs: [Job]) -> List<Job> {
   left
 }
 
+fn usable_jobs(team: Team, saved: [Job]) -> List<Job> {
+  workable = all_workable(team)
+  saved.filter(job => workable.has(job.setup) and (job.is_done or runs(team, job)))
+}
+
+// The saved jobs that would stay if there were no new ones.
+pub fn staying_alone(team: Team, saved: [Job]) -> List<Job> {
+  without_spares(team, usable_jobs(team, saved))
+}
+
 // The jobs are a right plan for this round. Returns its "Dropped" lines.
 pub fn expect_good_round(team: Team, saved: [Job], jobs: [Job]) -> List<Text> {
   workable = all_workable(team)
-  var usable = saved.filter(job => workable.has(job.setup) and (job.is_done or runs(team, job)))
+  var usable = usable_jobs(team, saved)
 
   added = jobs.filter(job => not saved.has(job))
   room = team.limit.map(limit => (limit.to_int() else panic("too large")) - jobs.size)

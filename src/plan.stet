@@ -81,12 +81,9 @@ pub fn make_plan(team: Team, saved: [Job]) -> Plan {
   claim if succeeds { are_true_drops(team, saved, result.jobs, result.dropped) }
   claim if succeeds { heeds_limit(team, saved, result.jobs) }
 
-  // A plan that has been saved comes back as it was, unless it left pairs out and now leaves none.
-  // `select` takes care never to cut a plan that would, but that's only tested.
+  // A plan that has been saved comes back as it was.
   claim if is_good(team, saved) {
-    succeeds
-      and ((result.jobs == saved and result.dropped.is_empty())
-        or completes(team, saved, result.jobs))
+    succeeds and result.jobs == saved and result.dropped.is_empty()
   }
 
   usable = round.usable(team, saved)

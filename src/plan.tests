@@ -27,6 +27,23 @@ test "a limit doesn't change a plan that just fits it" (seed: Int) {
   expect make_plan(model.with_limit(team, max(plan.jobs.size, 1)), saved) == plan
 }
 
+fn new_setups(plan: Plan, saved: [Job]) -> List<Setup> {
+  plan.jobs.filter(job => not saved.has(job)).map(job => job.setup)
+}
+
+test "a limit only leaves out new setups, and a full round gets none" (seed: Int) {
+  team = Team { ..each(model.demanding_team(seed), model.switches_team(seed)), limit: none }
+  saved = model.random_round(team, seed)
+  (uncut, staying) = (make_plan(team, saved), model.staying_alone(team, saved))
+  for limit in max(staying.size - 1, 1)..=staying.size + 3 {
+    plan = make_plan(model.with_limit(team, limit), saved)
+    expect new_setups(plan, saved).all(setup => new_setups(uncut, saved).has(setup))
+    if staying.size >= limit and model.has_required(team, staying.map(job => job.setup)) {
+      expect plan.jobs == staying
+    }
+  }
+}
+
 fn team_with(rules: Str) -> Team {
   parse.read_team("""
     setting A: 0, 1

@@ -6,11 +6,6 @@ spec fn is_steady(team: Team, saved: [Job], jobs: [Job]) -> Bool {
   if is_good(team, saved) { jobs == saved or has_all_testable(team, setups_in(jobs)) } else { true }
 }
 
-// The saved jobs left out a pair that can be tested, and these leave out none.
-spec fn completes(team: Team, saved: [Job], jobs: [Job]) -> Bool {
-  not has_all_testable(team, setups_in(saved)) and has_all_testable(team, setups_in(jobs))
-}
-
 // They're the same jobs, except that some planned ones may now be done.
 spec fn is_progress(before: [Job], after: [Job]) -> Bool {
   before.size == after.size and every at, job in before {
