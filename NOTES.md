@@ -4,12 +4,6 @@
 - **What if the required setups don't fit the limit?** The ticket would leave them out, but SPEC.md
   says that they're always included. So a new setup stays if it's the only one that meets a
   `require` line, and the plan then passes the limit. The alternative is to refuse the file.
-- **May a new setup take a planned one's place in a round that's full?** A plan that already fits
-  has to stay as it is today, even if it does that. So it may, but only if the plan then fits and
-  leaves no pair out. A plan that would change in that way once it was saved would break rule 10, so
-  it's changed at once, though the ticket speaks only of leaving setups out. That can drop a planned
-  setup, as adding nothing, that would have stayed with no limit. The alternative is simpler: a full
-  round never changes, even if its plan without the limit would fit.
 
 ## Rules that must always hold
 1. No setup in the plan contains a forbidden combination, even one that's done.
@@ -21,7 +15,7 @@
 4. Required setups are always included, even past the limit.
 5. Any other setup that adds no coverage is removed, unless it's done. Spare new setups go first,
    and then spare planned ones, from the highest number down. They go in another order only if the
-   plan wouldn't fit its limit in that one, and rule 3 or 10 needs it to.
+   plan wouldn't fit its limit in that one, and rule 3 needs it to.
 6. Each setup that isn't done is on exactly one worksheet, on a machine of that tester's that can
    run it. A done setup is on none.
 7. The same file always gives the same plan, so sheets that are printed separately agree.
@@ -32,7 +26,10 @@
 10. Saving a plan into its file gives the same plan again, apart from "Dropped" lines. Marking any
     of its setups done then adds, drops, moves and renumbers none.
 11. A plan passes its limit only if each new setup in it is the only one that meets some `require`
-    line. The limit is no reason to drop a saved setup, and doesn't change a plan that already fits.
+    line. The limit is no reason to drop a saved setup.
+12. If the saved setups that would stay with no new ones meet every `require` line, and fill or pass
+    the limit, they're the whole plan. Otherwise a limit doesn't change a plan that fits, and a cut
+    plan's new setups all come from the uncut plan.
 
 ## Other rules that a user would notice
 - A tester's time is their testing plus their reconfiguring, and the sharing looks for the least sum
@@ -58,7 +55,8 @@
 - If required setups would take a plan past its limit, those that meet several `require` lines stay
   instead, where that makes it shorter, even if it loses more pairs. Setups aren't merged to fit.
 - A planned setup isn't made spare by a new one that's left out, so its pairs never count as lost.
-- If leaving out a setup happens to make room for more, the last ones left out are put back.
+- If leaving out a setup happens to make room for more, the last ones left out are put back. The
+  planned setups that were found spare stay dropped.
 - One setup may meet several `require` lines. If several meet one line, the lowest number is marked.
 - If the rules forbid every setup, the plan has none, and every pair is impossible.
 - Only one mistake in a file is reported. Those in `setting` lines come before those in rules, and

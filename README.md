@@ -114,14 +114,12 @@ loses the fewest pairs. A pair that no setup then has, though a machine could ru
     16 left uncovered: 14 because of the limit, and 2 because no tester's machine can run them
 
 - **Required setups always stay,** even if that takes the plan past its limit.
-- **Done and planned setups count,** and dropped ones don't. If those that stay fill the limit or
-  pass it, there's no room for new ones. To cut a saved round, delete `planned` lines.
-- **A plan that already fits doesn't change.** As without a limit, a planned setup is dropped if new
-  ones in the plan have all of its pairs.
-- Now and then, a cut plan can get back every pair within the limit, by trading a few setups for
-  others. You're then given that plan.
-
-Planning can take two or three times as long if the limit cuts it.
+- **Done and planned setups count,** and dropped ones don't. If those that would stay with no new
+  ones fill the limit or pass it, only required setups are added, even if the plan with no limit
+  would fit. To cut a saved round, delete `planned` lines.
+- **Otherwise, a plan that already fits doesn't change.**
+- **A cut only leaves out new setups,** and never trades setups for others to win pairs back. As
+  without a limit, a planned setup is dropped if it adds nothing to the setups that stay.
 
 ## How sure it is
 
@@ -163,8 +161,7 @@ program would stop and print no plan.
   `require` line.
 - No pair is left uncovered if some machine could run it, unless the plan fills or passes its limit.
 - A plan passes its limit only if each new setup is the only one that meets some `require` line.
-- If the saved setups already meet the rules above, the plan has just those setups. The exception
-  is that a round that leaves pairs out because of the limit may become one that doesn't.
+- If the saved setups already meet the rules above, the plan has just those setups.
 - Setups are listed by number, and no number is used twice.
 - A saved setup is in the plan unchanged, unless one of the three reasons to drop it applies.
 - A new setup is planned, and is numbered above all the saved ones. It adds something that they
@@ -172,12 +169,11 @@ program would stop and print no plan.
 
 It's proved to follow from those checks that each saved setup is either kept or listed as dropped,
 with its true reason. It also follows that saving a plan, and marking any of it done, changes none
-of its setups. That's only tested for a plan that leaves pairs out because of the limit. It's also
-only tested that the lines that `--save` prints read back as the same setups.
+of its setups. It's only tested that the lines that `--save` prints read back as the same setups.
 
 The checks don't show that a plan had to pass its limit: fewer setups might meet the same `require`
-lines. And "it adds nothing" is true of the plan that's printed, so a limit can drop a planned setup
-that would have stayed without one.
+lines. And "it adds nothing" is true of the plan that's printed, so where planned setups overlap, a
+cut can now and then drop different ones from the uncut plan.
 
 **Checked by the compiler:** making and printing the plan can't use a clock, a fresh random seed or
 anything else outside the file. So one build always gives the same plan for it.
@@ -185,7 +181,8 @@ anything else outside the file. So one build always gives the same plan for it.
 **Only tested,** beside the above: the command line and exit codes; that the search always passes
 those checks, and that nothing crashes; which spare planned setup goes first; that each setup that's
 left out loses the fewest pairs, as far as `require` lines allow; that a limit doesn't change a plan
-that fits; that new numbers follow on in worksheet order; and that the list is short and the sharing
-good. Small random teams, limits and rounds are written out as files, with awkward names, spacing
-and order. Each has to read back the same, and every line of its printed plan is compared with what
-trying every setup gives.
+that fits, and that a cut's new setups come from the uncut plan; that a full round gets no needless
+new setup when it also has lines to drop; that new numbers follow on in worksheet order; and that
+the list is short and the sharing good. Small random teams, limits and rounds are written out as
+files, with awkward names, spacing and order. Each has to read back the same, and every line of its
+printed plan is compared with what trying every setup gives.

@@ -130,7 +130,7 @@ fn checked_plan(team: Team, saved: [Job], jobs: List<Job>) -> Plan? {
   entries = try checked_entries(team, jobs)
   passes = round.check_changes(team, saved, jobs)
     and check_limit(team, saved, jobs)
-    and (check_complete(entries) or jobs == saved or checked_entries(team, saved) is none)
+    and (team.allows(saved.size + 1) or jobs == saved or checked_entries(team, saved) is none)
   if not passes { return none }
   Plan { dropped: round.dropped(team, saved, jobs), jobs, entries }
 }

@@ -20,11 +20,17 @@ test "every saved job is kept or dropped as the model says" (seed: Int) {
     == model.expect_good_round(team, saved, plan.jobs)
 }
 
-test "a limit doesn't change a plan that just fits it" (seed: Int) {
+test "a limit doesn't change a plan that just fits it, unless the round is full" (seed: Int) {
   team = model.demanding_team(seed)
   saved = model.random_round(team, seed)
   plan = make_plan(team, saved)
-  expect make_plan(model.with_limit(team, max(plan.jobs.size, 1)), saved) == plan
+  (limit, staying) = (max(plan.jobs.size, 1), model.staying_alone(team, saved))
+  limited = make_plan(model.with_limit(team, limit), saved)
+  if staying.size >= limit and model.has_required(team, staying.map(job => job.setup)) {
+    expect limited.jobs == staying
+  } else {
+    expect limited == plan
+  }
 }
 
 fn new_setups(plan: Plan, saved: [Job]) -> List<Setup> {
@@ -111,9 +117,14 @@ test "the checks let a plan leave pairs out only if it's full, and pass the limi
   expect not passes(rules, good[..3])
 }
 
-test "the checks refuse to change a full round, unless no pair is then left out" {
+test "the checks refuse to change a full round, even if no pair is then left out" {
   saved = [planned(1, 0, [0, 0, 0]), planned(2, 0, [0, 0, 1]), planned(3, 0, [0, 1, 0])]
   team = team_with("limit 3 setups")
   expect checked_plan(team, saved, saved) is not none
   expect checked_plan(team, saved, saved[1..] + [planned(4, 0, [1, 0, 0])]) is none
+
+  start: List<Job> = [planned(1, 0, [0, 0, 0]), planned(2, 0, [0, 1, 1]), planned(3, 0, [1, 0, 1])]
+  (full, complete) = (start + [planned(4, 0, [1, 1, 1])], start + [planned(5, 0, [1, 1, 0])])
+  expect checked_plan(team_with("limit 5 setups"), full, complete) is not none
+  expect checked_plan(team_with("limit 4 setups"), full, complete) is none
 }

@@ -1,10 +1,9 @@
 // Decides which setups a plan has, within the team's limit.
-import ./cover
 import ./draft { Draft }
 import ./jobs { Job }
 import ./round
 import ./setups { Setup, matches }
-import ./team { Team }
+import ./team { Pattern, Team }
 
 pub data Selection { kept: List<Job>, new_setups: List<Setup> }
 
@@ -17,28 +16,30 @@ fn Selection.size(self) -> Int { @kept.size + @new_setups.size }
 
 // `wanted` has all that the usable saved jobs lack.
 pub fn select(team: Team, usable: [Job], wanted: [Setup]) -> Selection {
+  // If a new setup could push its way into a full round, a plan would change once it was saved.
+  unmet = unmet_lines(team, usable)
+  if unmet.is_empty() and is_full(team, usable) { return Selection(team, usable, []) }
+
   whole = Selection(team, usable, wanted)
   if team.allows(whole.size()) { return whole }
 
-  var cut = cut_down(team, usable, rank(team, usable, wanted))
-  if not team.allows(cut.size()) {
-    // A setup that met several `require` lines may have gone, and left one needed for each.
-    favored = few_for_required(team, usable, wanted)
-    shorter = cut_down(team, usable, rank(team, usable, wanted, favored))
-    if shorter.size() < cut.size() { cut = shorter }
-  }
+  cut = cut_down(team, usable, rank(team, usable, wanted))
+  if team.allows(cut.size()) { return cut }
 
-  completed = cut.completed(team) else return cut
-
-  // Spare setups go in the usual order, unless the rest wouldn't fit.
-  usual = Selection(team, usable, needed_beside(team, usable, completed.new_setups))
-  if team.allows(usual.size()) { usual } else { completed }
+  // A setup that met several `require` lines may have gone, and left one needed for each.
+  shorter = cut_down(team, usable, rank(team, usable, wanted, few_meeting(unmet, wanted)))
+  if shorter.size() < cut.size() { shorter } else { cut }
 }
 
-fn needed_beside(team: Team, usable: [Job], new_setups: [Setup]) -> List<Setup> {
-  var draft = round.draft_of(team, usable, new_setups)
-  draft.prune(team, start: usable.size)
-  draft.setups[usable.size..]
+// The `require` lines that no saved job meets.
+fn unmet_lines(team: Team, usable: [Job]) -> List<Pattern> {
+  lines = team.required.map(required => required.pattern)
+  lines.filter(line => not usable.any(job => matches(job.setup, line)))
+}
+
+// Whether the saved jobs that would stay with no new setups fill the limit or pass it.
+fn is_full(team: Team, usable: [Job]) -> Bool {
+  not team.allows(Selection(team, usable, []).size() + 1)
 }
 
 // The new setups, with the required ones first. Of the others, the last loses the fewest pairs, and
@@ -71,10 +72,9 @@ fn least_needed(team: Team, draft: Draft, start: Size) -> Size? {
   best?.1
 }
 
-// Meets the `require` lines that no saved job does, each time with the setup that meets the most.
-fn few_for_required(team: Team, usable: [Job], wanted: [Setup]) -> List<Setup> {
-  var unmet = team.required.map(required => required.pattern), chosen = List<Setup>()
-  unmet.retain(pattern => not usable.any(job => matches(job.setup, pattern)))
+// Meets the lines quickly, each time with the setup that meets the most.
+fn few_meeting(lines: [Pattern], wanted: [Setup]) -> List<Setup> {
+  var unmet = copy lines, chosen = List<Setup>()
   while not unmet.is_empty() {
     best = wanted.max_by(setup => unmet.count(pattern => matches(setup, pattern)))
       else panic("a wanted setup meets each line that's left")
@@ -87,9 +87,7 @@ fn few_for_required(team: Team, usable: [Job], wanted: [Setup]) -> List<Setup> {
 }
 
 fn cut_down(team: Team, usable: [Job], ranking: Ranking) -> Selection {
-  // If a new setup could push its way into a full round, a plan would change once it was saved.
-  is_full = not team.allows(round.without_spares(team, usable, []).size + 1)
-  var count = if is_full { ranking.required_count } else { ranking.setups.size }
+  var count = if is_full(team, usable) { ranking.required_count } else { ranking.setups.size }
 
   // A planned job is only spare beside the new setups that stay, so that's decided at each step.
   var selection = Selection(team, usable, ranking.setups[..count])
@@ -105,44 +103,4 @@ fn cut_down(team: Team, usable: [Job], ranking: Ranking) -> Selection {
   }
 
   selection
-}
-
-// Once these are saved, the setups that they lack may make so many of them spare that the whole
-// plan fits. Saving mustn't change a plan, so that one is looked for now.
-fn Selection.completed(self, team: Team) -> Selection? {
-  lacking = cover.choose_setups(team, @kept.map(job => job.setup) + @new_setups) catch _ {
-    panic("a required setup was left out")
-  }
-
-  whole = Selection { ..self, new_setups: @new_setups + lacking }
-  whole.thinned(team, whole.size())
-}
-
-// Removes spare setups from before `end`, so that none is spare and the rest fit. Marking a job
-// done changes which ones go, so this tries every choice, from the highest position down.
-fn Selection.thinned(self, team: Team, end: Size) -> Selection? {
-  draft = round.draft_of(team, @kept, @new_setups)
-  not_done = List.filled_by(@size(), at => at).filter(at => @kept.get(at)?.is_done != true)
-  spares = not_done.filter(at => draft.is_spare(team, at))
-  choices = spares.filter(at => at < end)
-  if not team.allows(@size() - choices.size) { return none }
-  if spares.is_empty() { return self }
-
-  for position in choices.reversed() {
-    if @without(position).thinned(team, position) is some(found) { return found }
-  }
-
-  none
-}
-
-// The new setups' positions follow the kept jobs'.
-fn Selection.without(self, position: Size) -> Selection {
-  var rest = copy self
-  if position < @kept.size {
-    _ = rest.kept.remove(position)
-  } else {
-    _ = rest.new_setups.remove(position - @kept.size)
-  }
-
-  rest
 }

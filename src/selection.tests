@@ -52,11 +52,12 @@ test "the limit isn't passed for two required lines that one of the setups meets
   expect selected(team, []).new_setups == [[a, b, 0]]
 }
 
-test "a new setup takes a planned one's place if the whole plan fits, and not if it's left out" {
+test "a new setup takes a planned one's place if the whole plan fits, and not in a full round" {
   saved = all_planned([[0, 0, 0], [0, 1, 1], [1, 0, 1], [1, 1, 1]])
-  expect selected(team_with("limit 4 setups"), saved)
+  expect selected(team_with("limit 5 setups"), saved)
     == Selection { kept: saved[..3], new_setups: [[1, 1, 0]] }
-  expect selected(team_with("limit 3 setups"), saved) == Selection { kept: saved, new_setups: [] }
+  expect selected(team_with("limit {each(3, 4)} setups"), saved)
+    == Selection { kept: saved, new_setups: [] }
 }
 
 test "a setup is put back if leaving it out made more room than was needed" {
@@ -69,23 +70,22 @@ test "a setup is put back if leaving it out made more room than was needed" {
     == Selection { kept: saved[2..], new_setups: [[0, 1, 0], [0, 0, 1], [2, 1, 1]] }
 }
 
-test "a plan that would be completed once it was saved is completed at once" {
+test "a cut plan that a trade could complete stays cut, and still does once it's saved" {
   team = team_with("setting D: 0, 1\nlimit 5 setups")
   saved = all_planned([[1, 1, 1, 0], [1, 1, 1, 1]])
   expect selected(Team { ..team, limit: none }, saved).size() == 6
 
   first = selected(team, saved)
   setups = first.kept.map(job => job.setup) + first.new_setups
-  model.expect_good_cover(team, setups)
-  expect setups.size == 5
+  model.expect_good_cover(team, setups, room: 0)
+  expect first.kept == saved and setups.size == 5
   expect selected(team, all_planned(setups))
     == Selection { kept: all_planned(setups), new_setups: [] }
 }
 
-test "so is one that would only be completed once a setup was marked done" {
+test "so does one that a trade could complete once a setup was marked done" {
   team = team_with("setting D: 0, 1\nlimit 5 setups")
   var saved = all_planned([[0, 1, 0, 1], [0, 0, 0, 0], [0, 1, 1, 1], [0, 0, 1, 0], [0, 0, 1, 1]])
   saved[4].is_done = each(false, true)
-  expect selected(team, saved)
-    == Selection { kept: saved[..2] + saved[4..], new_setups: [[1, 1, 1, 0], [1, 0, 0, 1]] }
+  expect selected(team, saved) == Selection { kept: saved, new_setups: [] }
 }

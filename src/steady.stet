@@ -1,9 +1,9 @@
 // Once a plan is saved, planning again leaves it as it is, however much of it is done by then.
 part of plan
 
-// A good saved round is never changed into another that leaves pairs out.
+// A good saved round that fills the limit or passes it is never changed.
 spec fn is_steady(team: Team, saved: [Job], jobs: [Job]) -> Bool {
-  if is_good(team, saved) { jobs == saved or has_all_testable(team, setups_in(jobs)) } else { true }
+  is_within_limit(team, saved.size + 1) or jobs == saved or not is_good(team, saved)
 }
 
 // They're the same jobs, except that some planned ones may now be done.
