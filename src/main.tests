@@ -929,3 +929,27 @@ test "a round that fills its limit stays, though as many other setups would cove
 
     """
 }
+
+test "--save starts a new line if the input doesn't end with one" with scenarios {
+  input = """
+    setting System: Windows, macOS
+    setting Browser: Chrome
+    machine Ann / PC: System = Windows
+    machine Bo / Mac: System = macOS
+    # The saved round goes below.
+    """
+
+  stdout = """
+
+    planned 1 Ann / PC: System = Windows, Browser = Chrome
+    planned 2 Bo / Mac: System = macOS, Browser = Chrome
+
+    """
+
+  with_tool(() => {
+    scenarios.write_file("team.txt", input)
+    expect run_command("team.txt --save") == CommandResult { stdout }
+    expect run_command("- --save", input: input) == CommandResult { stdout }
+    expect run_command("- --save", input: "{input}\nforbid Browser = Chrome") == CommandResult {}
+  })
+}
