@@ -953,3 +953,13 @@ test "--save starts a new line if the input doesn't end with one" with scenarios
     expect run_command("- --save", input: "{input}\nforbid Browser = Chrome") == CommandResult {}
   })
 }
+
+test "adding the saved lines straight after any file keeps its plan" (seed: Int) {
+  text = drawn_file.write(model.limited_team(seed), seed).text + each("", "\r", "\n ", "\n#")
+  saved = text_for(text, :saved_lines)
+  expect text_for(text + saved, :whole_plan) == text_for(text, :whole_plan)
+
+  // No line is joined to another, and no blank one is added.
+  added = saved.lines().filter(line => not line.is_empty())
+  expect (text + saved).lines().size == text.lines().size + added.size
+}
