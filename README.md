@@ -100,10 +100,11 @@ applies:
 2. **its machine can't run it,** or is gone, if it's planned; or
 3. **it adds nothing** to the other setups, if it's planned.
 
-The summary then has a line such as `Dropped setup 5: its machine can't run it.` `--save` leaves that
-setup out and prints the same line on standard error, so read it before you replace the old lines.
-`--save` can't be used with `--tester`. If you add a setting, or remove or rename an option, bring
-the saved lines up to date too, or they're mistakes.
+The summary then has a line such as `Dropped setup 5: its machine can't run it.` `--save` leaves
+that setup out and prints the same line on standard error, so read it before you replace the old
+lines. `--save` can't be used with `--tester`. If the file doesn't end with a line break, `--save`
+prints one first, so that `--save >> team.txt` is safe for a first save. If you add a setting, or
+remove or rename an option, bring the saved lines up to date too, or they're mistakes.
 
 ## Limiting the number of setups
 

@@ -42,7 +42,11 @@ fn output_for(input: [u8], wanted: Wanted) -> Output uses nothing {
     :whole_plan => Output { text: report.whole_plan(team, plan.make_plan(team, saved)) }
     :saved_lines => {
       made = plan.make_plan(team, saved)
-      Output { text: report.saved_lines(team, made.jobs), warnings: report.dropped_lines(made) }
+      lines = report.saved_lines(team, made.jobs)
+
+      // With `--save >> FILE`, the first line mustn't join the file's last.
+      start = if text.ends_with("\n") or lines.is_empty() { "" } else { "\n" }
+      Output { text: start + lines, warnings: report.dropped_lines(made) }
     }
     :worksheet(name) => {
       tester = parse.find_tester(team, name) else fail UnknownTester {

@@ -176,6 +176,7 @@ test "--save prints a line for each setup, and can't go with --tester" with scen
       machine Ann / PC: System = Windows
       machine Bo / Mac: System = macOS, Browser = Chrome
       machine Cy / Mini: Browser = Safari
+
       """
 
     stdout = """
@@ -385,6 +386,7 @@ test "--save lists the plan by number, with the file's names and order of settin
     planned 3 Ann / PC: System = Windows, Zoom = 100%, Contrast = Dark
     planned 4 Ann / PC: System = macOS, Zoom = 100%, Contrast = Dark
     done 5 Ann / PC: System = macOS, Zoom = 200%, Contrast = Default  # two bugs filed
+
     """
 
   stdout = """
@@ -409,6 +411,7 @@ test "--save warns of a done setup that a slip in a rule loses" with scenarios {
     forbid System = macOS
     machine Ann / PC
     done 1 Ann / PC: System = macOS, Zoom = 100%
+
     """
 
   with_tool(() => {
@@ -433,6 +436,7 @@ test "a new setup goes to a tester who has done much but has nothing planned" wi
     done 3 Cy / Mini: System = Windows, Zoom = 150%
     done 4 Cy / Mini: System = Windows, Zoom = 200%
     done 5 Cy / Mini: System = macOS, Zoom = 150%
+
     """
 
   stdout = """
@@ -483,7 +487,7 @@ fn without_dropped(plan: Str) -> Text {
 test "a saved plan stays the same, whichever setups are then marked done" (seed: Int) {
   plain_team = each(model.demanding_team(seed), model.limited_team(seed), model.switches_team(seed))
   drawn_file.File { text, team } = drawn_file.write(plain_team, seed)
-  before = text + drawn_file.write_round(team, model.random_round(team, seed), seed)
+  before = text + drawn_file.write_round(team, model.random_round(team, seed), seed) + "\n"
   saved = text_for(before, :saved_lines)
   expect text_for("{text}\n{saved}", :whole_plan) == without_dropped(text_for(before, :whole_plan))
 
@@ -639,6 +643,7 @@ test "a done setup counts toward the limit, and a dropped one doesn't" with scen
     limit 2 setups
     done 1 Ann / PC: System = Windows, Screen reader = NVDA, Browser = Chrome
     planned 7 Ann / Old Dell: System = Windows, Screen reader = NVDA, Browser = Firefox
+
     """
 
   stdout = """
@@ -721,6 +726,7 @@ test "saved setups that fill the limit or pass it all stay" with scenarios {
     planned 2 Ann / PC: System = Windows, Zoom = 200%
     planned 3 Bo / Mac: System = macOS, Zoom = 100%
     planned 4 Bo / Mac: System = macOS, Zoom = 200%
+
     """
 
   stdout = """
