@@ -393,7 +393,7 @@ test "--save lists the plan by number, with the file's names and order of settin
     planned 1 Ann / PC: System = Windows, Zoom = 100%, Contrast = Default
     planned 2 Ann / PC: System = Windows, Zoom = 200%, Contrast = Dark
     planned 4 Ann / PC: System = macOS, Zoom = 100%, Contrast = Dark
-    done 5 Ann / PC: System = macOS, Zoom = 200%, Contrast = Default
+    done 5 Ann / PC: System = macOS, Zoom = 200%, Contrast = Default  # two bugs filed
     done 7 Di / iMac: System = macOS, Zoom = 200%, Contrast = Default
 
     """
@@ -514,8 +514,9 @@ test "a name with a lone # is saved so that it doesn't start a comment" {
 
   saved = text_for(team, :saved_lines)
   expect text_for(team + saved, :whole_plan) == text_for(team, :whole_plan)
-  done = saved.replace("planned", "done")
-  expect text_for(team + done.replace("\n", "  # a bug was filed\n"), :saved_lines) == done
+  ending = each("\n", "  # a bug was filed\n")
+  done = saved.replace("planned", "done").replace("\n", ending)
+  expect text_for(team + done, :saved_lines) == done
 }
 
 const readme: [u8] = embed "../README.md"
@@ -968,4 +969,31 @@ test "adding the saved lines straight after any file keeps its plan" (seed: Int)
   // No line is joined to another, and no blank one is added.
   added = saved.lines().filter(line => not line.is_empty())
   expect (text + saved).lines().size == text.lines().size + added.size
+}
+
+test "--save keeps the comment of each setup that stays" with scenarios {
+  input = """
+    setting System: Windows, macOS
+    setting Theme: Default, High Contrast #1
+    machine Ann / PC  # by the window
+    # Week one
+    done 1 ann/pc: theme = default, system = windows # two bugs filed:  #41, # 42  
+    planned 3 Ann / PC: System = macOS, Theme = High Contrast #1\t#   ask Zoë first
+    done 2 Ann / PC: System = Windows, Theme = High Contrast #1
+    planned 4 Ann / PC: System = Windows, Theme = Default  # a repeat
+
+    """
+
+  stdout = """
+    done 1 Ann / PC: System = Windows, Theme = Default  # two bugs filed:  #41, # 42
+    done 2 Ann / PC: System = Windows, Theme = High Contrast #1
+    planned 3 Ann / PC: System = macOS, Theme = High Contrast #1  #   ask Zoë first
+    planned 5 Ann / PC: System = macOS, Theme = Default
+
+    """
+
+  stderr = "Dropped setup 4: it adds nothing.\n"
+  with_tool(() => {
+    expect run_command("- --save", input: input) == CommandResult { stdout, stderr }
+  })
 }
