@@ -76,7 +76,9 @@ fn saved_line(team: Team, job: Job, edit rng: random.Rng) -> Text {
     List.filled_by(job.setup.size, at => condition_text(team, at, "=", [job.setup[at]], edit rng))
   rng.shuffle(edit conditions)
   rest = "{job.number}{space(edit rng)}{names}:{conditions.join(",")}"
-  line(if job.is_done { "done" } else { "planned" }, rest, edit rng)
+  keyword = respelled(if job.is_done { "done" } else { "planned" }, edit rng)
+  comment = if job.comment.is_empty() { "" } else { space(edit rng) + job.comment + gap(edit rng) }
+  "{keyword}{space(edit rng)}{rest}{comment}"
 }
 
 // Different settings may have options of the same name, and different testers machines.

@@ -9,7 +9,13 @@ pub type Number = big.Integer
 // One of the team's machines, or the names of one that the file no longer lists.
 pub type Place = listed(Size) | gone(tester: Text, machine: Text)
 
-pub data Job { number: Number, is_done: Bool = false, place: Place, setup: Setup }
+pub data Job {
+  number: Number,
+  is_done: Bool = false,
+  place: Place,
+  setup: Setup,
+  comment: Text = "",  // The one on its saved line, if any, from the # on.
+}
 
 // The tester's name, and then the machine's.
 pub fn Job.names(self, team: Team) -> (Text, Text) {

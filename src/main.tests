@@ -997,3 +997,16 @@ test "--save keeps the comment of each setup that stays" with scenarios {
     expect run_command("- --save", input: input) == CommandResult { stdout, stderr }
   })
 }
+
+test "nothing on a saved line is lost by saving again, if its setup stays" (seed: Int) {
+  drawn_file.File { text, team } = drawn_file.write(model.limited_team(seed), seed)
+  before = model.random_round(team, seed)
+  lines = text_for(text + drawn_file.write_round(team, before, seed), :saved_lines)
+  for job in parse.read_saved(team, lines) {
+    if before.first_where(each => each.number == job.number) is some(earlier) {
+      expect job == earlier
+    } else {
+      expect job.comment == ""
+    }
+  }
+}

@@ -3,13 +3,15 @@ part of parse
 
 spec fn content_of(whole: Str) -> Str { unicode.trim(without_comment(whole)) }
 
-// The line has the keyword and all the rest of what's written at its number, up to any comment.
+// The line has the keyword, the comment and all the rest of what's written at its number.
 spec fn is_line_of(written: [Str], line: Line) -> Bool {
   opaque
   whole = written.get(line.number - 1) else return false
   content = content_of(whole)
   word = first_word(content)
-  keyword_named(word) == line.keyword and line.rest == unicode.trim(content[word.size..])
+  keyword_named(word) == line.keyword
+    and line.rest == unicode.trim(content[word.size..])
+    and line.comment == unicode.trim(whole[without_comment(whole).size..])
 }
 
 // Only blank lines and comments are left out.
@@ -114,6 +116,7 @@ spec fn gives_job(team: Team, line: Line, job: Job) -> Bool {
     and number.value() >= 1
     and is_place_of(team, heading[digits.size..], job.place)
     and is_setup_of(team.settings, without_last_comma(listed), job.setup)
+    and job.comment == line.comment
 }
 
 // No saved job is lost.

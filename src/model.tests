@@ -83,6 +83,13 @@ pub fn switches_team(seed: Int) -> Team {
   with_limit(team, rng.between(4, 6))
 }
 
+const comments: List<Text> = [
+  "#",
+  "# forbid Zoom != 10 | 100, a: b",
+  "#\t Zoë:  #41, # 42,",
+  "#\u{a0}#",
+]
+
 // Up to 23 saved jobs, in order. They take little notice of rules or machines, and some are equal.
 pub fn random_round(team: Team, seed: Int) -> List<Job> {
   var rng = random.stream(seed, 7), saved = List<Job>(), number = 0
@@ -95,6 +102,7 @@ pub fn random_round(team: Team, seed: Int) -> List<Job> {
     job.is_done = rng.chance(share_done)
     if rng.chance(0.1) { job.place = :gone("Di", "iMac") }
     if rng.chance(0.1) { job.place = :gone(team.testers[0], "Old Dell") }
+    if rng.chance(0.5) { job.comment = comments[rng.below(comments.size)] }
     saved.push(job)
   }
 

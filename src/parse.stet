@@ -14,7 +14,7 @@ const default_test_minutes: Minutes = 30
 
 type Keyword = setting | forbidden | required | machine | testing | limit | done | planned
 
-data Line { number: Int, keyword: Keyword, rest: Str }
+data Line { number: Int, keyword: Keyword, rest: Str, comment: Str = "" }
 
 // What's wrong with the line that's being read.
 data Problem { message: Text }

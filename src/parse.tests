@@ -195,7 +195,11 @@ test "reads saved lines in any order, with a machine's names as it's listed or e
 
   expect read_saved(read_team(text), text) == [
     Job { ..model.done(2, 0, [0, 0]), place: :gone("di", "pc") },
-    Job { ..model.done(9, 0, [1, 1]), place: :gone("Ann", "old dell") },
+    Job {
+      ..model.done(9, 0, [1, 1]),
+      place: :gone("Ann", "old dell"),
+      comment: "# two bugs filed",
+    },
     model.planned(10, 1, [2, 0]),
   ]
 }

@@ -25,8 +25,9 @@ fn expect_true_plan(file: drawn_file.File, saved: [Job]) {
   read = parse.read_team(text)
   printed = rows_of(whole_plan(read, plan.make_plan(read, parse.read_saved(read, text))))
 
+  // The printed plan shows no comments.
   jobs = listed_jobs(team, printed)
-  dropped = model.expect_good_round(team, saved, jobs)
+  dropped = model.expect_good_round(team, saved.map(job => Job { ..job, comment: "" }), jobs)
   var expected = expected_summary(team, jobs, dropped) + expected_list(team, jobs)
   for tester in 0..team.testers.size { expected.append(expected_worksheet(team, jobs, tester)) }
   expect printed == expected + expected_coverage(team, jobs)
