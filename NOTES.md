@@ -23,8 +23,9 @@
    The message names the line and gives the true reason.
 9. Every saved setup is either in the plan unchanged, or reported as dropped with its true reason.
    A dropped setup counts for nothing, but new ones are numbered above it.
-10. Saving a plan into its file gives the same plan again, apart from "Dropped" lines. Marking any
-    of its setups done then adds, drops, moves and renumbers none.
+10. Saving a plan into its file gives the same plan again, apart from "Dropped" lines, and each
+    setup that stays keeps its comment. Marking any of its setups done then adds, drops, moves and
+    renumbers none.
 11. A plan passes its limit only if each new setup in it is the only one that meets some `require`
     line. The limit is no reason to drop a saved setup.
 12. If the saved setups that would stay with no new ones meet every `require` line, and fill or pass

@@ -93,9 +93,9 @@ the plan gains two new ones for 400%.
     planned 6 Bo / Mac: System = macOS, Zoom = 400%
 
 A done setup covers its pairs and meets `require` lines, even if its tester or machine is no longer
-listed. A planned one keeps its number, machine and options. New ones are numbered from one above
-the file's highest number. A saved setup is only dropped for the first of these reasons that
-applies:
+listed. A planned one keeps its number, machine and options. If a setup stays, `--save` keeps the
+comment at the end of its line. New ones are numbered from one above the file's highest number. A
+saved setup is only dropped for the first of these reasons that applies:
 1. **it's forbidden,** whether it's done or planned;
 2. **its machine can't run it,** or is gone, if it's planned; or
 3. **it adds nothing** to the other setups, if it's planned.
@@ -129,11 +129,11 @@ loses the fewest pairs. A pair that no setup then has, though a machine could ru
   `machine` and `limit` line becomes part of the team, none is made up, and no tester is listed
   twice. A setting has just its listed options, and a limit is its written number, from 1 up. A
   condition has just the options that are listed after `=`, or just the others after `!=`. Each
-  `done` or `planned` line becomes a saved setup with its number, machine and options, none is made
-  up, and no two share a number. Telling where a comment starts and which keyword a line has,
-  reading times, deciding whether two spellings are one name, and refusing unusual line breaks and
-  repeated settings, options or limits, or `|` and `!=` where they aren't allowed, are only tested,
-  as is that a good file is accepted.
+  `done` or `planned` line becomes a saved setup with its number, machine, options and comment, none
+  is made up, and no two share a number. Telling where a comment starts and which keyword a line
+  has, reading times, deciding whether two spellings are one name, and refusing unusual line breaks
+  and repeated settings, options or limits, or `|` and `!=` where they aren't allowed, are only
+  tested, as is that a good file is accepted.
 - **Refusing.** Once it's read, a file is refused only for a `require` line that no allowed setup on
   any machine can meet, and no allowed done setup does. The message has that line's number and the
   true reason.

@@ -14,7 +14,7 @@ const default_test_minutes: Minutes = 30
 
 type Keyword = setting | forbidden | required | machine | testing | limit | done | planned
 
-data Line { number: Int, keyword: Keyword, rest: Str, comment: Str = "" }
+data Line { number: Int, keyword: Keyword, rest: Str, comment: Str }
 
 // What's wrong with the line that's being read.
 data Problem { message: Text }
@@ -100,7 +100,8 @@ fn split_lines(text: Str) -> List<Line> {
       }
     }
 
-    content = unicode.trim(without_comment(whole))
+    before_comment = without_comment(whole)
+    content = unicode.trim(before_comment)
     if content.is_empty() { continue }
     word = first_word(content)
     keyword = keyword_named(word) else fail Mistake {
@@ -109,7 +110,12 @@ fn split_lines(text: Str) -> List<Line> {
         + " done or planned, not \"{word}\"",
     }
 
-    lines.push(Line { number: index + 1, keyword, rest: unicode.trim(content[word.size..]) })
+    lines.push(Line {
+      number: index + 1,
+      keyword,
+      rest: unicode.trim(content[word.size..]),
+      comment: unicode.trim(whole[before_comment.size..]),
+    })
   }
 
   lines

@@ -31,10 +31,11 @@ fn saved_line(team: Team, job: Job) -> Text {
     joined(team.settings[at].name, "=", team.settings[at].options[job.setup[at]])
   })
 
-  line = "{keyword} {job.number} {joined(tester, "/", machine)}: {options.join(", ")}"
+  var line = "{keyword} {job.number} {joined(tester, "/", machine)}: {options.join(", ")}"
 
   // Without the comma, the end of the last option would be read as a comment.
-  if line.ends_with(" #") { "{line}," } else { line }
+  if line.ends_with(" #") { line.add(",") }
+  if job.comment.is_empty() { line } else { "{line}  {job.comment}" }
 }
 
 // The sign has a space on each side, unless that would make a name's # start a comment.

@@ -44,6 +44,7 @@ fn read_job(team: Team, line: Line) -> Job {
     is_done: line.keyword == :done,
     place: read_place(team, heading[digits.size..]),
     setup: read_setup(team.settings, without_last_comma(listed)),
+    comment: line.comment,
   }
 }
 
