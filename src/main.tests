@@ -786,7 +786,10 @@ test "saved setups that fill the limit or pass it all stay" with scenarios {
   with_tool(() => {
     expect run_command("-", input: input) == CommandResult { stdout }
     expect run_command("- --save", input: input.replace("limit 4 setups", "limit 1 setup"))
-      == CommandResult { stdout: "{input.lines()[5..].join("\n")}\n" }
+      == CommandResult {
+        stdout: "{input.lines()[5..].join("\n")}\n",
+        stderr: "The plan passes its limit of 1 setup.\n",
+      }
   })
 }
 
@@ -823,14 +826,16 @@ test "a long round comes straight back, though a new machine could replace most 
   expect saved.lines().size == 60
 
   input = "{narrow_machines}{saved}machine Ed / Lab\nlimit 45 setups\n"
-  expect text_for(input, :saved_lines) == saved
+  expect output_for(input, :saved_lines)
+    == Output { text: saved, warnings: ["The plan passes its limit of 45 setups."] }
 }
 
 test "a round that passes its limit stays, even if the plan with no limit would fit" {
   saved = text_for(narrow_machines, :saved_lines)
   input = "{narrow_machines}{saved}machine Ed / Lab\n"
   expect text_for(input, :saved_lines).lines().size == 46
-  expect text_for("{input}limit 46 setups\n", :saved_lines) == saved
+  expect output_for("{input}limit 46 setups\n", :saved_lines)
+    == Output { text: saved, warnings: ["The plan passes its limit of 46 setups."] }
 }
 
 const four_planned = """
@@ -1009,4 +1014,100 @@ test "nothing on a saved line is lost by saving again, if its setup stays" (seed
       expect job.comment == ""
     }
   }
+}
+
+const four_required = """
+  setting System: Windows, macOS
+  setting Browser: Chrome, Firefox, Edge
+  setting Zoom: 100%, 200%, 400%
+  limit 2 setups
+  require System = Windows
+  require Browser = Chrome
+  require Zoom = 400%
+  require Zoom = 200%
+
+  """
+
+test "a plan fits its limit if two of its setups meet all four required lines" {
+  machines = """
+    machine Ann / PC: System = Windows, Browser = Chrome, Zoom = 100%
+    machine Bo / PC: System = Windows, Browser = Edge, Zoom = 200%
+    machine Cy / PC: System = macOS, Browser = Chrome, Zoom = 200%
+    machine Di / PC: System = Windows, Browser = Firefox, Zoom = 400%
+    machine Ed / PC: System = macOS, Browser = Firefox, Zoom = 400%
+
+    """
+
+  text = """
+    planned 1 Cy / PC: System = macOS, Browser = Chrome, Zoom = 200%
+    planned 2 Di / PC: System = Windows, Browser = Firefox, Zoom = 400%
+
+    """
+
+  expect output_for(four_required + machines, :saved_lines) == Output { text }
+  expect text_for("{four_required}machine Ann / PC\n", :saved_lines).lines().size == 2
+}
+
+test "says that a plan passes its limit, in the summary or with --save" with scenarios {
+  input = """
+    setting System (60 min): Windows, macOS
+    setting Zoom (2 min): 100%, 200%
+    limit 1 setup
+    require System = macOS, Zoom = 200%
+    machine Ann / PC: System = Windows
+    machine Bo / Mac: System = macOS
+    done 1 Ann / PC: System = Windows, Zoom = 100%
+    planned 2 Ann / Old Dell: System = Windows, Zoom = 200%
+
+    """
+
+  stdout = """
+    # Summary
+
+    2 setups for 4 pairs of options:
+      2 covered
+      0 impossible, because of the forbidden combinations
+      2 left uncovered: 2 because of the limit, and 0 because no tester's machine can run them
+    The plan passes its limit of 1 setup.
+    Setups done: 1 of 2. Pairs tested: 1 of 2.
+    Dropped setup 2: its machine can't run it.
+
+    # Setups
+
+    Setup  Tester  Machine  System   Zoom
+    1      Ann     PC       Windows  100%  (done)
+    3      Bo      Mac      macOS    200%  (required)
+
+    # Worksheet for Ann
+
+    There's nothing for you to test in this plan.
+
+    # Worksheet for Bo
+
+    1 setup: about 30 min of testing and 0 min of reconfiguring.
+
+    [ ] Setup 3 on Mac
+        System  macOS
+        Zoom    200%
+        Notes:
+
+    # Coverage
+
+    System   Zoom  Where
+    Windows  100%  setup 1
+    Windows  200%  left uncovered (limit)
+    macOS    100%  left uncovered (limit)
+    macOS    200%  setup 3
+
+    """
+
+  with_tool(() => {
+    expect run_command("-", input: input) == CommandResult { stdout }
+    expect run_command("- --save", input: input) == CommandResult {
+      stdout: "{input.lines()[6]}\nplanned 3 Bo / Mac: System = macOS, Zoom = 200%\n",
+      stderr: "The plan passes its limit of 1 setup.\nDropped setup 2: its machine can't run it.\n",
+    }
+
+    expect run_command("- --tester Bo", input: input).stderr == ""
+  })
 }
