@@ -61,6 +61,22 @@ pub fn hopeful_team(seed: Int) -> Team {
   team
 }
 
+// Five settings of three options, and 9 to 12 `require` lines that each ask for one option. A setup
+// meets several, and it's a puzzle to find the fewest that meet them all.
+pub fn fussy_team(seed: Int) -> Team {
+  var rng = random.stream(seed, 12)
+  settings =
+    List.filled_by(5, at => Setting { name: "s{at}", options: ["a", "b", "c"], change_minutes: 1 })
+  lines = List.filled_by(15, at => {
+    Requirement { line_number: at, pattern: [Condition { setting: at / 3, options: [at % 3] }] }
+  })
+
+  count = rng.between(9, 12)
+  required = rng.sample(lines, count)
+  machine = Machine { tester: 0, name: "PC", runs: [] }
+  Team { settings, required, testers: ["Ann"], machines: [machine], test_minutes: 30 }
+}
+
 pub fn with_limit(team: Team, limit: Int) -> Team {
   Team { ..team, limit: big.Integer.from_int(limit) }
 }
@@ -190,6 +206,18 @@ pub fn expect_good_cover(
 
 pub fn has_required(team: Team, setups: [List<Int>]) -> Bool {
   team.required.all(required => setups.any(setup => fits(setup, required.pattern)))
+}
+
+// Whether adding up to `room` of the choices to the setups would meet every `require` line.
+pub fn can_meet_required(team: Team, setups: [List<Int>], choices: [List<Int>], room: Int) -> Bool {
+  if room < 0 { return false }
+  unmet = team.required.first_where(
+    required => not setups.any(setup => fits(setup, required.pattern))
+  ) else return true
+
+  choices.any(choice => {
+    fits(choice, unmet.pattern) and can_meet_required(team, setups + [choice], choices, room - 1)
+  })
 }
 
 fn runs(team: Team, job: Job) -> Bool {

@@ -50,6 +50,21 @@ test "a limit only leaves out new setups, and a full round gets none" (seed: Int
   }
 }
 
+test "a plan fits whenever some of the uncut plan's setups would meet every line" (seed: Int) {
+  team = model.fussy_team(seed)
+  saved = model.random_round(team, seed).first_items(each(0, 2, 24))
+  choices = new_setups(make_plan(team, saved), saved)
+  staying = model.staying_alone(team, saved).map(job => job.setup)
+  var room = 0
+  while not model.can_meet_required(team, staying, choices, room) { room += 1 }
+
+  limit = max(staying.size + room, 1)
+  limited = model.with_limit(team, limit)
+  jobs = make_plan(limited, saved).jobs
+  expect jobs.size <= limit
+  _ = model.expect_good_round(limited, saved, jobs)
+}
+
 fn team_with(rules: Str) -> Team {
   parse.read_team("""
     setting A: 0, 1

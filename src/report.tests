@@ -127,6 +127,10 @@ fn expected_summary(team: Team, jobs: [Job], dropped: [Text]) -> List<Row> {
     ["{workable - covered} left uncovered{split} because no tester's machine can run them"],
   ]
 
+  if team.limit?.to_int() is some(limit) and jobs.size > limit {
+    rows.push(["The plan passes its limit of {counted(limit, "setup")}."])
+  }
+
   done = model.done_setups(team, jobs)
   if not done.is_empty() {
     tested = model.pairs_in(done).size
