@@ -27,7 +27,7 @@
     setup that stays keeps its comment. Marking any of its setups done then adds, drops, moves and
     renumbers none.
 11. A plan passes its limit only if each new setup in it is the only one that meets some `require`
-    line. The limit is no reason to drop a saved setup.
+    line, and the summary says so exactly when it does. The limit is no reason to drop a saved setup.
 12. If the saved setups that would stay with no new ones meet every `require` line, and fill or pass
     the limit, they're the whole plan. Otherwise a limit doesn't change a plan that fits, and a cut
     plan's new setups all come from the uncut plan.

@@ -122,6 +122,10 @@ loses the fewest pairs. A pair that no setup then has, though a machine could ru
 - **A cut only leaves out new setups,** and never trades setups for others to win pairs back. As
   without a limit, a planned setup is dropped if it adds nothing to the setups that stay.
 
+Whenever a plan has more setups than its limit, the totals are followed by a line such as
+`The plan passes its limit of 2 setups.` `--save` prints it on standard error, before any "Dropped"
+lines. The exit code is still 0.
+
 ## How sure it is
 
 **Proved,** for every run that finishes:
@@ -148,7 +152,7 @@ loses the fewest pairs. A pair that no setup then has, though a machine could ru
   times of the settings that differ. The totals add up the steps.
 - **Marks.** A setup counts as "(required)" just if it's the first to meet some `require` line, and
   an option is picked for a "No setup has" line just if no setup has it. A pair counts as tested
-  just if a done setup has it.
+  just if a done setup has it. There's a line about passing the limit just if the plan does.
 
 Those proofs stop at the numbers and lists that are to be printed. Turning them into text, including
 the "change from" notes and the lines that `--save` prints, is only tested. So is handing each

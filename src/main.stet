@@ -46,7 +46,8 @@ fn output_for(input: [u8], wanted: Wanted) -> Output uses nothing {
 
       // With `--save >> FILE`, the first line mustn't join the file's last.
       start = if text.ends_with("\n") or lines.is_empty() { "" } else { "\n" }
-      Output { text: start + lines, warnings: report.dropped_lines(made) }
+      warnings = report.limit_lines(team, made) + report.dropped_lines(made)
+      Output { text: start + lines, warnings }
     }
     :worksheet(name) => {
       tester = parse.find_tester(team, name) else fail UnknownTester {

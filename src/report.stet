@@ -6,7 +6,7 @@ import ./jobs { Job, has_machines, setups_in }
 import ./pairs { has_pair }
 import ./plan { Plan }
 import ./setups { matches, meets_all }
-import ./team { Team, has_known_testers }
+import ./team { Team, has_known_testers, is_within_limit }
 import ./worksheet
 
 pub fn whole_plan(team: Team, plan: Plan) -> Text {
@@ -57,6 +57,8 @@ fn summary(team: Team, plan: Plan) -> Text {
 
     """
 
+  for line in limit_lines(team, plan) { text.add("{line}\n") }
+
   done = plan.jobs.count(job => job.is_done)
   if done > 0 {
     tested = plan.entries.count(entry => is_tested(plan.jobs, entry))
@@ -82,6 +84,15 @@ fn uncovered_total(totals: Totals) -> Text {
   if totals.left_out == 0 { return "{total}, {no_machine}" }
   "{total}: {totals.left_out.with_commas()} because of the limit,"
     + " and {totals.no_machine.with_commas()} {no_machine}"
+}
+
+// One line if the plan passes its limit, and otherwise none.
+pub fn limit_lines(team: Team, plan: Plan) -> List<Text> {
+  claim result.is_empty() == is_within_limit(team, plan.jobs.size)
+
+  if team.allows(plan.jobs.size) { return [] }
+  limit = team.limit?.to_int() else panic("a limit that's passed is below the number of setups")
+  ["The plan passes its limit of {limit.with_noun("setup")}."]
 }
 
 pub fn dropped_lines(plan: Plan) -> List<Text> {
