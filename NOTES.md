@@ -1,9 +1,7 @@
 # Notes
 
 ## Open questions about the spec
-- **What if the required setups don't fit the limit?** The ticket would leave them out, but SPEC.md
-  says that they're always included. So a new setup stays if it's the only one that meets a
-  `require` line, and the plan then passes the limit. The alternative is to refuse the file.
+None.
 
 ## Rules that must always hold
 1. No setup in the plan contains a forbidden combination, even one that's done.
@@ -31,6 +29,8 @@
 12. If the saved setups that would stay with no new ones meet every `require` line, and fill or pass
     the limit, they're the whole plan. Otherwise a limit doesn't change a plan that fits, and a cut
     plan's new setups all come from the uncut plan.
+13. If the saved setups that stay leave up to 12 `require` lines unmet, the plan fits whenever some
+    of the uncut plan's new setups would meet them all in the room that's left.
 
 ## Other rules that a user would notice
 - A tester's time is their testing plus their reconfiguring, and the sharing looks for the least sum

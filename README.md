@@ -114,7 +114,10 @@ loses the fewest pairs. A pair that no setup then has, though a machine could ru
 
     16 left uncovered: 14 because of the limit, and 2 because no tester's machine can run them
 
-- **Required setups always stay,** even if that takes the plan past its limit.
+- **Required setups always stay,** even if that takes the plan past its limit. If the saved setups
+  leave up to 12 `require` lines unmet, the plan fits whenever some of the uncut plan's new setups
+  would meet them all in the room that's left. With more lines, a quicker search may miss such a
+  choice. Setups aren't merged to fit.
 - **Done and planned setups count,** and dropped ones don't. If those that would stay with no new
   ones fill the limit or pass it, only required setups are added, even if the plan with no limit
   would fit. To cut a saved round, delete `planned` lines.

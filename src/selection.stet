@@ -5,6 +5,9 @@ import ./round
 import ./setups { Setup, matches }
 import ./team { Pattern, Team }
 
+// Each line doubles the work of finding the fewest setups that meet them all. README.md gives this.
+const max_exact_lines = 12
+
 pub data Selection { kept: List<Job>, new_setups: List<Setup> }
 
 // Keeps the saved jobs that aren't spare beside these new setups.
@@ -28,7 +31,19 @@ pub fn select(team: Team, usable: [Job], wanted: [Setup]) -> Selection {
 
   // A setup that met several `require` lines may have gone, and left one needed for each.
   shorter = cut_down(team, usable, rank(team, usable, wanted, few_meeting(unmet, wanted)))
+  if team.allows(shorter.size()) { return shorter }
+
+  if unmet.size <= max_exact_lines and fitted(team, usable, wanted, unmet) is some(fitting) {
+    return fitting
+  }
+
   if shorter.size() < cut.size() { shorter } else { cut }
+}
+
+// Cuts the plan around the fewest setups that meet the unmet lines, if it then fits.
+fn fitted(team: Team, usable: [Job], wanted: [Setup], unmet: [Pattern]) -> Selection? {
+  cut = cut_down(team, usable, rank(team, usable, wanted, fewest_meeting(unmet, wanted)))
+  if team.allows(cut.size()) { cut } else { none }
 }
 
 // The `require` lines that no saved job meets.
@@ -84,6 +99,28 @@ fn few_meeting(lines: [Pattern], wanted: [Setup]) -> List<Setup> {
   }
 
   chosen
+}
+
+// Finds the fewest setups for every set of the lines in turn. A set has a bit for each of its
+// lines.
+fn fewest_meeting(lines: [Pattern], wanted: [Setup]) -> List<Setup> {
+  require lines.size <= max_exact_lines
+
+  met = wanted.map(setup => {
+    List.filled_by(lines.size, at => if matches(setup, lines[at]) { 1 << at } else { 0 }).sum()
+  })
+
+  positions = List.filled_by(wanted.size, at => at)
+  var fewest: List<List<Int>> = [[]]
+  for set in 1..(1 << lines.size) {
+    useful = positions.filter(at => (set & met[at]) != 0)
+    best =
+      useful.min_by(at => fewest[set & ~met[at]].size) else panic("a wanted setup meets each line")
+
+    fewest.push(fewest[set & ~met[best]] + [best])
+  }
+
+  fewest[fewest.size - 1].map(at => wanted[at])
 }
 
 fn cut_down(team: Team, usable: [Job], ranking: Ranking) -> Selection {
