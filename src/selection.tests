@@ -89,3 +89,9 @@ test "so does one that a trade could complete once a setup was marked done" {
   saved[4].is_done = each(false, true)
   expect selected(team, saved) == Selection { kept: saved, new_setups: [] }
 }
+
+test "a required setup fits a full round if it makes a planned one spare" {
+  saved = [planned(1, 0, [1, 1, 0]), planned(2, 0, [0, 1, 0]), done(3, 0, [1, 0, 0])]
+  expect selected(team_with("require C = 1\nlimit 3 setups"), saved)
+    == Selection { kept: saved[1..], new_setups: [[1, 1, 1]] }
+}
