@@ -1,7 +1,11 @@
 # Notes
 
 ## Open questions about the spec
-None.
+- **How much room is left for required setups, when new ones make planned ones spare?** Then which
+  saved setups stay depends on which new ones do. Each required setup is chosen in turn to leave the
+  most room. Not every combination is tried, as that can take minutes, and a full round gets no
+  other new setup just to make room. Spare ones still go in rule 5's order, even in the rare round
+  where another order would fit, since that can drop setups that stay with no limit.
 
 ## Rules that must always hold
 1. No setup in the plan contains a forbidden combination, even one that's done.
@@ -25,12 +29,14 @@ None.
     setup that stays keeps its comment. Marking any of its setups done then adds, drops, moves and
     renumbers none.
 11. A plan passes its limit only if each new setup in it is the only one that meets some `require`
-    line, and the summary says so exactly when it does. The limit is no reason to drop a saved setup.
+    line, and the summary says so exactly when it does. The limit is no reason to drop a saved
+    setup.
 12. If the saved setups that would stay with no new ones meet every `require` line, and fill or pass
     the limit, they're the whole plan. Otherwise a limit doesn't change a plan that fits, and a cut
     plan's new setups all come from the uncut plan.
 13. If the saved setups that stay leave up to 12 `require` lines unmet, the plan fits whenever some
-    of the uncut plan's new setups would meet them all in the room that's left.
+    of the uncut plan's new setups would meet them all in the room that's left. The open question
+    says how that room is counted.
 
 ## Other rules that a user would notice
 - A tester's time is their testing plus their reconfiguring, and the sharing looks for the least sum

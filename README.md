@@ -117,7 +117,8 @@ loses the fewest pairs. A pair that no setup then has, though a machine could ru
 - **Required setups always stay,** even if that takes the plan past its limit. If the saved setups
   leave up to 12 `require` lines unmet, the plan fits whenever some of the uncut plan's new setups
   would meet them all in the room that's left. With more lines, a quicker search may miss such a
-  choice. Setups aren't merged to fit.
+  choice. Setups aren't merged to fit. Room that's made by dropping spare planned setups is nearly
+  always found too, but isn't sure to be.
 - **Done and planned setups count,** and dropped ones don't. If those that would stay with no new
   ones fill the limit or pass it, only required setups are added, even if the plan with no limit
   would fit. To cut a saved round, delete `planned` lines.
@@ -189,8 +190,9 @@ anything else outside the file. So one build always gives the same plan for it.
 **Only tested,** beside the above: the command line and exit codes; that the search always passes
 those checks, and that nothing crashes; which spare planned setup goes first; that each setup that's
 left out loses the fewest pairs, as far as `require` lines allow; that a limit doesn't change a plan
-that fits, and that a cut's new setups come from the uncut plan; that a full round gets no needless
-new setup when it also has lines to drop; that new numbers follow on in worksheet order; and that
-the list is short and the sharing good. Small random teams, limits and rounds are written out as
-files, with awkward names, spacing and order. Each has to read back the same, and every line of its
-printed plan is compared with what trying every setup gives.
+that fits, and that a cut's new setups come from the uncut plan; that a full round with lines to
+drop gets no needless new setup; that required setups fit when they can; that no limit makes a round
+slow; that new numbers follow on in worksheet order; and that the list is short and the sharing
+good. Small random teams, limits and rounds are written out as files, with awkward names, spacing
+and order. Each has to read back the same, and every line of its printed plan is compared with what
+trying every setup gives.

@@ -252,7 +252,9 @@ fn usable_jobs(team: Team, saved: [Job]) -> List<Job> {
 
 // The saved jobs that would stay if there were no new ones.
 pub fn staying_alone(team: Team, saved: [Job]) -> List<Job> {
-  without_spares(team, usable_jobs(team, saved))
+  usable = usable_jobs(team, saved)
+  met = team.required.filter(required => usable.any(job => fits(job.setup, required.pattern)))
+  without_spares(Team { ..team, required: met }, usable)
 }
 
 // The jobs are a right plan for this round. Returns its "Dropped" lines.

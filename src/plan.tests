@@ -52,9 +52,9 @@ test "a limit only leaves out new setups, and a full round gets none" (seed: Int
 
 test "a plan fits whenever some of the uncut plan's setups would meet every line" (seed: Int) {
   team = model.fussy_team(seed)
-  saved = model.random_round(team, seed).first_items(each(0, 2, 24))
+  saved = model.staying_alone(team, model.random_round(team, seed).first_items(each(0, 2, 24)))
   choices = new_setups(make_plan(team, saved), saved)
-  staying = model.staying_alone(team, saved).map(job => job.setup)
+  staying = saved.map(job => job.setup)
   var room = 0
   while not model.can_meet_required(team, staying, choices, room) { room += 1 }
 

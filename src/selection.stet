@@ -33,17 +33,13 @@ pub fn select(team: Team, usable: [Job], wanted: [Setup]) -> Selection {
   shorter = cut_down(team, usable, rank(team, usable, wanted, few_meeting(unmet, wanted)))
   if team.allows(shorter.size()) { return shorter }
 
-  if unmet.size <= max_exact_lines and fitted(team, usable, wanted, unmet) is some(fitting) {
-    return fitting
+  if unmet.size <= max_exact_lines {
+    favored = roomiest(team, usable, wanted, unmet)
+    tight = cut_down(team, usable, rank(team, usable, wanted, favored))
+    if team.allows(tight.size()) { return tight }
   }
 
   if shorter.size() < cut.size() { shorter } else { cut }
-}
-
-// Cuts the plan around the fewest setups that meet the unmet lines, if it then fits.
-fn fitted(team: Team, usable: [Job], wanted: [Setup], unmet: [Pattern]) -> Selection? {
-  cut = cut_down(team, usable, rank(team, usable, wanted, fewest_meeting(unmet, wanted)))
-  if team.allows(cut.size()) { cut } else { none }
 }
 
 // The `require` lines that no saved job meets.
@@ -121,6 +117,21 @@ fn fewest_meeting(lines: [Pattern], wanted: [Setup]) -> List<Setup> {
   }
 
   fewest[fewest.size - 1].map(at => wanted[at])
+}
+
+// The fewest setups that meet the lines. One that makes a planned job spare takes no room, so each
+// in turn is chosen again, to leave the plan as short as it can.
+fn roomiest(team: Team, usable: [Job], wanted: [Setup], lines: [Pattern]) -> List<Setup> {
+  var chosen = fewest_meeting(lines, wanted)
+  for at in 0..chosen.size {
+    others = chosen[..at] + chosen[at + 1..]
+    left = lines.filter(line => not others.any(setup => matches(setup, line)))
+    choices = wanted.filter(setup => left.all(line => matches(setup, line)))
+    chosen[at] = choices.min_by(setup => Selection(team, usable, others[..] + [setup]).size())
+      else panic("the chosen setup is one of the choices")
+  }
+
+  chosen
 }
 
 fn cut_down(team: Team, usable: [Job], ranking: Ranking) -> Selection {

@@ -95,3 +95,21 @@ test "a required setup fits a full round if it makes a planned one spare" {
   expect selected(team_with("require C = 1\nlimit 3 setups"), saved)
     == Selection { kept: saved[1..], new_setups: [[1, 1, 1]] }
 }
+
+test "spare planned setups go in the usual order, though another would fit a required setup" {
+  team = parse.read_team("""
+    setting A: 0, 1
+    setting B: 0, 1
+    setting C: 0, 1, 2
+    machine Ann / PC
+    require A = 0, B = 0, C = 2
+    limit 5 setups
+    """)
+
+  saved = all_planned([[0, 1, 1], [1, 0, 0], [0, 1, 0], [0, 0, 0], [1, 0, 1], [1, 1, 0]])
+  expect model.staying_alone(team, saved) == saved[..1] + saved[3..]
+
+  kept = saved[..3] + saved[4..]
+  expect selected(Team { ..team, limit: none }, saved).kept.has(saved[1])
+  expect selected(team, saved) == Selection { kept, new_setups: [[0, 0, 2]] }
+}
