@@ -120,8 +120,8 @@ loses the fewest pairs. A pair that no setup then has, though a machine could ru
   choice. Setups aren't merged to fit. Room that's made by dropping spare planned setups is nearly
   always found too, but isn't sure to be.
 - **Done and planned setups count,** and dropped ones don't. If those that would stay with no new
-  ones fill the limit or pass it, only required setups are added, even if the plan with no limit
-  would fit. To cut a saved round, delete `planned` lines.
+  ones meet every `require` line, and fill the limit or pass it, they're the whole plan, even if the
+  plan with no limit would fit. To cut a saved round, delete `planned` lines.
 - **Otherwise, a plan that already fits doesn't change.**
 - **A cut only leaves out new setups,** and never trades setups for others to win pairs back. As
   without a limit, a planned setup is dropped if it adds nothing to the setups that stay.
@@ -190,9 +190,9 @@ anything else outside the file. So one build always gives the same plan for it.
 **Only tested,** beside the above: the command line and exit codes; that the search always passes
 those checks, and that nothing crashes; which spare planned setup goes first; that each setup that's
 left out loses the fewest pairs, as far as `require` lines allow; that a limit doesn't change a plan
-that fits, and that a cut's new setups come from the uncut plan; that a full round with lines to
-drop gets no needless new setup; that required setups fit when they can; that no limit makes a round
-slow; that new numbers follow on in worksheet order; and that the list is short and the sharing
-good. Small random teams, limits and rounds are written out as files, with awkward names, spacing
-and order. Each has to read back the same, and every line of its printed plan is compared with what
-trying every setup gives.
+that fits, and that a cut's new setups come from the uncut plan; that a full round gets no new
+setups even if some saved ones are dropped; that required setups fit when they can; that no limit
+makes a round slow; that new numbers follow on in worksheet order; and that the list is short and
+the sharing good. Small random teams, limits and rounds are written out as files, with awkward
+names, spacing and order. Each has to read back the same, and every line of its printed plan is
+compared with what trying every setup gives.
