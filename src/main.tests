@@ -1111,3 +1111,202 @@ test "says that a plan passes its limit, in the summary or with --save" with sce
     expect run_command("- --tester Bo", input: input).stderr == ""
   })
 }
+
+test "--save reads a file from Notepad, and ends its own lines with LF" with scenarios {
+  team = """
+    setting System (60 min): Windows, macOS, Linux
+    setting Reader (15 min): NVDA, VoiceOver, Orca
+    forbid Reader = NVDA, System != Windows
+    forbid Reader = VoiceOver, System != macOS
+    forbid Reader = Orca, System = Windows | macOS
+    machine Ann / PC: System != macOS | Linux
+    machine Bo / Mac: Reader = VoiceOver
+    machine Cy / ThinkPad: Reader != NVDA | VoiceOver
+
+    """
+
+  input = "\u{feff}" + team.replace("\n", "\r\n")
+  stdout = """
+    planned 1 Ann / PC: System = Windows, Reader = NVDA
+    planned 2 Bo / Mac: System = macOS, Reader = VoiceOver
+    planned 3 Cy / ThinkPad: System = Linux, Reader = Orca
+
+    """
+
+  with_tool(() => {
+    expect run_command("- --save", input: input) == CommandResult { stdout }
+  })
+}
+
+test "--tester refuses someone who is only named in a saved line" with scenarios {
+  input = """
+    setting System: Windows, macOS
+    setting Zoom: 100%, 200%
+    machine Ann / PC
+    done 1 Di / iMac: System = macOS, Zoom = 100%
+
+    """
+
+  stderr = "combos: there's no tester called \"Di\", only Ann\n"
+  with_tool(() => {
+    expect run_command("- --tester Di", input: input) == CommandResult { exit_code: 2, stderr }
+  })
+}
+
+test "a required setup that two rules together exclude exits with 1" with scenarios {
+  input = """
+    setting System: Windows, macOS
+    setting Reader: JAWS, VoiceOver
+    setting Browser: Chrome, Safari
+    forbid Reader = JAWS, System != Windows
+    forbid Browser = Safari, System != macOS
+    require Reader = JAWS, Browser = Safari
+    machine Ann / PC
+
+    """
+
+  stderr = "combos: line 6: this required setup can't avoid the forbidden combinations\n"
+  with_tool(() => {
+    expect run_command("-", input: input) == CommandResult { exit_code: 1, stderr }
+  })
+}
+
+test "the plan has no setups if they're all forbidden" with scenarios {
+  input = """
+    setting System: Windows, macOS
+    setting Browser: Safari
+    forbid System = Windows | macOS
+    machine Ann / PC
+
+    """
+
+  stdout = """
+    # Summary
+
+    0 setups for 2 pairs of options:
+      0 covered
+      2 impossible, because of the forbidden combinations
+      0 left uncovered, because no tester's machine can run them
+    No setup has System = Windows.
+    No setup has System = macOS.
+    No setup has Browser = Safari.
+
+    # Setups
+
+    Setup  Tester  Machine  System  Browser
+
+    # Worksheet for Ann
+
+    There's nothing for you to test in this plan.
+
+    # Coverage
+
+    System   Browser  Where
+    Windows  Safari   impossible
+    macOS    Safari   impossible
+
+    """
+
+  with_tool(() => {
+    expect run_command("-", input: input) == CommandResult { stdout }
+  })
+}
+
+test "--save tidies a saved line's number and names, and puts a comma after a last #"
+    with scenarios {
+  input = """
+    setting System: Windows
+    setting Key: Tab, Shift #, Ctrl #,Esc
+    forbid Key = Esc
+    machine Ann / PC
+    done 007 ann / old dell: Key = shift #, System = Windows  # one bug filed
+    planned 10 Ann / PC: System = Windows, Key = Tab
+
+    """
+
+  stdout = """
+    done 7 Ann / old dell: System = Windows, Key = Shift #,  # one bug filed
+    planned 10 Ann / PC: System = Windows, Key = Tab
+    planned 11 Ann / PC: System = Windows, Key = Ctrl #,
+
+    """
+
+  with_tool(() => {
+    expect run_command("- --save", input: input) == CommandResult { stdout }
+  })
+}
+
+test "of several mistakes, a rule's comes before a later limit's or a saved line's" with scenarios {
+  input = """
+    done 1 Ann / PC: System = Vista, Zoom = 100%
+    limit 3 setups
+    forbid Zoom = 900%
+    limit 4 setups
+    setting System: Windows, macOS
+    setting Zoom: 100%, 200%
+    machine Ann / PC
+
+    """
+
+  stderr = "combos: line 3: \"Zoom\" has no option \"900%\", only 100%, 200%\n"
+  with_tool(() => {
+    expect run_command("-", input: input) == CommandResult { exit_code: 1, stderr }
+  })
+}
+
+test "the required setup that leaves the most room is chosen" with scenarios {
+  input = """
+    setting System: Windows, macOS
+    setting Browser: Chrome, Firefox
+    setting Zoom: 100%, 200%
+    limit 3 setups
+    require Zoom = 200%
+    machine Ann / PC: Zoom = 100%
+    machine Bo / PC: System = Windows, Browser = Chrome, Zoom = 200%
+    machine Cy / Mac: System = macOS, Browser = Firefox, Zoom = 200%
+    planned 1 Ann / PC: System = macOS, Browser = Firefox, Zoom = 100%
+    planned 2 Ann / PC: System = Windows, Browser = Firefox, Zoom = 100%
+    done 3 Ann / PC: System = macOS, Browser = Chrome, Zoom = 100%
+
+    """
+
+  stdout = """
+    planned 2 Ann / PC: System = Windows, Browser = Firefox, Zoom = 100%
+    done 3 Ann / PC: System = macOS, Browser = Chrome, Zoom = 100%
+    planned 4 Cy / Mac: System = macOS, Browser = Firefox, Zoom = 200%
+
+    """
+
+  stderr = "Dropped setup 1: it adds nothing.\n"
+  with_tool(() => {
+    expect run_command("- --save", input: input) == CommandResult { stdout, stderr }
+  })
+}
+
+test "a machine's name ends at a lone #, and it doesn't start from a dropped setup" with scenarios {
+  input = """
+    setting System (60 min): Windows, macOS
+    setting Zoom (2 min): 100%, 200%
+    forbid System = macOS
+    machine Ann / Lab PC # 2: Zoom = 100%
+    done 1 Ann / Lab PC: System = Windows, Zoom = 100%
+    done 2 Ann / Lab PC: System = macOS, Zoom = 200%
+
+    """
+
+  stdout = """
+    # Worksheet for Ann
+
+    1 setup: about 30 min of testing and 2 min of reconfiguring.
+
+    [ ] Setup 3 on Lab PC, after 2 min of changes
+        System  Windows
+        Zoom    200%     (change from 100%)
+        Notes:
+
+    """
+
+  with_tool(() => {
+    expect run_command("- --tester Ann", input: input) == CommandResult { stdout }
+  })
+}
