@@ -9,7 +9,7 @@ import ./round { Drop, adds_to, are_true_drops, goes_on_from, usable_setups }
 import ./selection { Selection }
 import ./setups { Setup, is_testable, is_workable, matches, meets_all }
 import ./share
-import ./team { Condition, Team, is_within_limit }
+import ./team { Condition, Team, is_below_limit, is_within_limit }
 
 // An entry knows a setup by the position of its job.
 pub data Plan { jobs: List<Job>, entries: List<Entry>, dropped: List<Drop> }
@@ -54,7 +54,7 @@ spec fn is_good(team: Team, jobs: [Job]) -> Bool {
     and (every job in jobs { is_allowed(team, job) })
     and has_all_required(team, setups_in(jobs))
     and (every at, job in jobs { job.is_done or is_needed(team, setups_in(jobs), at) })
-    and (has_all_testable(team, setups_in(jobs)) or not is_within_limit(team, jobs.size + 1))
+    and (has_all_testable(team, setups_in(jobs)) or not is_below_limit(team, jobs.size))
 }
 
 // Only saved jobs and required setups can take a plan past its limit.
@@ -130,7 +130,7 @@ fn checked_plan(team: Team, saved: [Job], jobs: List<Job>) -> Plan? {
   entries = try checked_entries(team, jobs)
   passes = round.check_changes(team, saved, jobs)
     and check_limit(team, saved, jobs)
-    and (team.allows(saved.size + 1) or jobs == saved or checked_entries(team, saved) is none)
+    and (team.has_room(saved.size) or jobs == saved or checked_entries(team, saved) is none)
   if not passes { return none }
   Plan { dropped: round.dropped(team, saved, jobs), jobs, entries }
 }
@@ -144,7 +144,7 @@ fn checked_entries(team: Team, jobs: [Job]) -> List<Entry>? {
   entries = coverage.account(team, setups)
   passes = check_required(team, setups)
     and check_needed(team, jobs, entries)
-    and (check_complete(entries) or not team.allows(jobs.size + 1))
+    and (check_complete(entries) or not team.has_room(jobs.size))
   if passes { entries } else { none }
 }
 

@@ -50,7 +50,7 @@ fn unmet_lines(team: Team, usable: [Job]) -> List<Pattern> {
 
 // Whether the saved jobs that would stay with no new setups fill the limit or pass it.
 fn is_full(team: Team, usable: [Job]) -> Bool {
-  not team.allows(Selection(team, usable, []).size() + 1)
+  not team.has_room(Selection(team, usable, []).size())
 }
 
 // The new setups, with the required ones first. Of the others, the last loses the fewest pairs, and
@@ -145,7 +145,7 @@ fn cut_down(team: Team, usable: [Job], ranking: Ranking) -> Selection {
   }
 
   // Two planned jobs can turn spare at once, and that may leave room to put setups back.
-  while count < ranking.setups.size and team.allows(selection.size() + 1) {
+  while count < ranking.setups.size and team.has_room(selection.size()) {
     count += 1
     selection = Selection(team, selection.kept, ranking.setups[..count])
   }

@@ -3,7 +3,7 @@ part of plan
 
 // A good saved round that fills the limit or passes it is never changed.
 spec fn is_steady(team: Team, saved: [Job], jobs: [Job]) -> Bool {
-  is_within_limit(team, saved.size + 1) or jobs == saved or not is_good(team, saved)
+  is_below_limit(team, saved.size) or jobs == saved or not is_good(team, saved)
 }
 
 // They're the same jobs, except that some planned ones may now be done.

@@ -37,6 +37,17 @@ pub fn Team.allows(self, count: Int) -> Bool {
   @limit is not some(limit) or big.Integer.from_int(count).compare(limit) <= 0
 }
 
+// Whether a plan of this many setups has room for one more.
+pub spec fn is_below_limit(team: Team, count: Int) -> Bool {
+  team.limit is not some(limit) or count < limit.value()
+}
+
+pub fn Team.has_room(self, count: Int) -> Bool {
+  claim result == is_below_limit(self, count)
+
+  @allows(count + 1)
+}
+
 pub spec fn has_known_testers(team: Team) -> Bool {
   every machine in team.machines { machine.tester < team.testers.size }
 }
