@@ -17,40 +17,74 @@ fn Selection.new(team: Team, usable: [Job], new_setups: [Setup]) -> Selection {
 
 fn Selection.size(self) -> Int { @kept.size + @new_setups.size }
 
+// Going by pairs alone, a cut may leave out a setup that meets several `require` lines, and then
+// need one for each. So the later strategies favor a few setups that meet all the lines together.
+// They're tried in this order, since favoring setups can lose more pairs.
+//
+// The last picks its setups purely to make the plan fit. If the plan still doesn't, the pairs were
+// given up in vain, so that cut is thrown away even if it's the shortest.
+table Strategy | may_pass_limit: Bool {
+  by_pairs     | true
+  greedy       | true
+  most_room    | false
+}
+
 // `wanted` has all that the usable saved jobs lack.
 pub fn select(team: Team, usable: [Job], wanted: [Setup]) -> Selection {
-  // If a new setup could push its way into a full round, a plan would change once it was saved.
+  saved_alone = Selection(team, usable, [])
+  is_round_full = not team.has_room(saved_alone.size())
   unmet = unmet_lines(team, usable)
-  if unmet.is_empty() and is_full(team, usable) { return Selection(team, usable, []) }
+
+  // If a new setup could push its way into a full round, a plan would change once it was saved.
+  if is_round_full and unmet.is_empty() { return saved_alone }
 
   whole = Selection(team, usable, wanted)
   if team.allows(whole.size()) { return whole }
 
-  cut = cut_down(team, usable, rank(team, usable, wanted))
-  if team.allows(cut.size()) { return cut }
+  var too_long = List<Selection>()
+  for strategy in Strategy.all {
+    favored: List<Setup> = match strategy {
+      :by_pairs => []
+      :greedy => meet_greedily(unmet, wanted)
+      :most_room if unmet.size > max_exact_lines => continue
+      :most_room => swap_for_room(team, usable, wanted, unmet, meet_with_fewest(unmet, wanted))
+    }
 
-  // A setup that met several `require` lines may have gone, and left one needed for each.
-  shorter = cut_down(team, usable, rank(team, usable, wanted, few_meeting(unmet, wanted)))
-  if team.allows(shorter.size()) { return shorter }
-
-  if unmet.size <= max_exact_lines {
-    favored = roomiest(team, usable, wanted, unmet)
-    tight = cut_down(team, usable, rank(team, usable, wanted, favored))
-    if team.allows(tight.size()) { return tight }
+    cut = cut_down(team, usable, rank(team, usable, wanted, favored), is_round_full)
+    if team.allows(cut.size()) { return cut }
+    if strategy.may_pass_limit { too_long.push(cut) }
   }
 
-  if shorter.size() < cut.size() { shorter } else { cut }
+  too_long.min_by(cut => cut.size()) else panic("the first strategy always gives a cut")
+}
+
+// Leaves out new setups from the end of the ranking, until the plan fits or only the required ones
+// are left.
+fn cut_down(team: Team, usable: [Job], ranking: Ranking, is_round_full: Bool) -> Selection {
+  // A full round gets here if it lacks a required setup. It starts with just those, or other new
+  // setups could make planned jobs spare and take their places.
+  var count = if is_round_full { ranking.required_count } else { ranking.setups.size }
+
+  // A planned job is only spare beside the new setups that stay, so that's decided at each step.
+  var selection = Selection(team, usable, ranking.setups[..count])
+  while count > ranking.required_count and not team.allows(selection.size()) {
+    count -= 1
+    selection = Selection(team, usable, ranking.setups[..count])
+  }
+
+  // Two planned jobs can turn spare at once, and that may leave room to put setups back.
+  while count < ranking.setups.size and team.has_room(selection.size()) {
+    count += 1
+    selection = Selection(team, selection.kept, ranking.setups[..count])
+  }
+
+  selection
 }
 
 // The `require` lines that no saved job meets.
 fn unmet_lines(team: Team, usable: [Job]) -> List<Pattern> {
   lines = team.required.map(required => required.pattern)
   lines.filter(line => not usable.any(job => matches(job.setup, line)))
-}
-
-// Whether the saved jobs that would stay with no new setups fill the limit or pass it.
-fn is_full(team: Team, usable: [Job]) -> Bool {
-  not team.has_room(Selection(team, usable, []).size())
 }
 
 // The new setups, with the required ones first. Of the others, the last loses the fewest pairs, and
@@ -83,8 +117,8 @@ fn least_needed(team: Team, draft: Draft, start: Size) -> Size? {
   best?.1
 }
 
-// Meets the lines quickly, each time with the setup that meets the most.
-fn few_meeting(lines: [Pattern], wanted: [Setup]) -> List<Setup> {
+// Meets the lines quickly, each time with the setup that meets the most. Fewer setups might do.
+fn meet_greedily(lines: [Pattern], wanted: [Setup]) -> List<Setup> {
   var unmet = copy lines, chosen = List<Setup>()
   while not unmet.is_empty() {
     best = wanted.max_by(setup => unmet.count(pattern => matches(setup, pattern)))
@@ -97,9 +131,9 @@ fn few_meeting(lines: [Pattern], wanted: [Setup]) -> List<Setup> {
   chosen
 }
 
-// Finds the fewest setups for every set of the lines in turn. A set has a bit for each of its
-// lines.
-fn fewest_meeting(lines: [Pattern], wanted: [Setup]) -> List<Setup> {
+// Meets the lines with as few setups as possible, by finding the fewest for every set of the lines
+// in turn. A set has a bit for each of its lines.
+fn meet_with_fewest(lines: [Pattern], wanted: [Setup]) -> List<Setup> {
   require lines.size <= max_exact_lines
 
   met = wanted.map(setup => {
@@ -119,10 +153,15 @@ fn fewest_meeting(lines: [Pattern], wanted: [Setup]) -> List<Setup> {
   fewest[fewest.size - 1].map(at => wanted[at])
 }
 
-// The fewest setups that meet the lines. One that makes a planned job spare takes no room, so each
-// in turn is chosen again, to leave the plan as short as it can.
-fn roomiest(team: Team, usable: [Job], wanted: [Setup], lines: [Pattern]) -> List<Setup> {
-  var chosen = fewest_meeting(lines, wanted)
+// A setup that makes a planned job spare takes no room. So each chosen one in turn is swapped for
+// the wanted setup that leaves the plan shortest, with the lines all still met.
+fn swap_for_room(
+  team: Team,
+  usable: [Job],
+  wanted: [Setup],
+  lines: [Pattern],
+  take chosen: List<Setup>,
+) -> List<Setup> {
   for at in 0..chosen.size {
     others = chosen[..at] + chosen[at + 1..]
     left = lines.filter(line => not others.any(setup => matches(setup, line)))
@@ -132,23 +171,4 @@ fn roomiest(team: Team, usable: [Job], wanted: [Setup], lines: [Pattern]) -> Lis
   }
 
   chosen
-}
-
-fn cut_down(team: Team, usable: [Job], ranking: Ranking) -> Selection {
-  var count = if is_full(team, usable) { ranking.required_count } else { ranking.setups.size }
-
-  // A planned job is only spare beside the new setups that stay, so that's decided at each step.
-  var selection = Selection(team, usable, ranking.setups[..count])
-  while count > ranking.required_count and not team.allows(selection.size()) {
-    count -= 1
-    selection = Selection(team, usable, ranking.setups[..count])
-  }
-
-  // Two planned jobs can turn spare at once, and that may leave room to put setups back.
-  while count < ranking.setups.size and team.has_room(selection.size()) {
-    count += 1
-    selection = Selection(team, selection.kept, ranking.setups[..count])
-  }
-
-  selection
 }
