@@ -1,6 +1,7 @@
 import random
 import ./model
 import ./parse
+import ./small_teams { three_switches }
 
 test "covers all that can be tested, with no setup to spare" (seed: Int) {
   team = model.demanding_team(seed)
@@ -24,10 +25,6 @@ test "one more option takes no more setups than the largest other setting has op
   settings = "setting A: 0, 1, 2, 3\nsetting B: 0, 1, 2, 3\nsetting C: 0, 1, 2\nmachine Ann / PC\n"
   kept = choose_setups(parse.read_team("{settings}setting Zoom: 1, 2"), [])
   expect choose_setups(parse.read_team("{settings}setting Zoom: 1, 2, 3"), kept).size == 4
-}
-
-fn three_switches(more: Str) -> Team {
-  parse.read_team("setting A: 0, 1\nsetting B: 0, 1\nsetting C: 0, 1\n{more}")
 }
 
 test "required setups stay even if they add no pair, but a repeated one appears once" {

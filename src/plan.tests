@@ -1,5 +1,5 @@
 import ./model { done, planned }
-import ./parse
+import ./small_teams { two_testers }
 
 test "every team gets a good plan, and always the same one" (seed: Int) {
   team = model.demanding_team(seed)
@@ -65,21 +65,10 @@ test "a plan fits whenever some of the uncut plan's setups would meet every line
   _ = model.expect_good_round(limited, saved, jobs)
 }
 
-fn team_with(rules: Str) -> Team {
-  parse.read_team("""
-    setting A: 0, 1
-    setting B: 0, 1
-    setting C: 0, 1
-    machine Ann / PC
-    machine Bo / PC: A = 1
-    {rules}
-    """)
-}
-
 // Each job is written as its machine, and then its options.
 fn passes(rules: Str, jobs: [[Int; 4]]) -> Bool {
   numbered = List.filled_by(jobs.size, at => planned(at + 1, jobs[at][0], jobs[at][1..]))
-  checked_plan(team_with(rules), [], numbered) is not none
+  checked_plan(two_testers(rules), [], numbered) is not none
 }
 
 test "the checks refuse a plan that breaks any one rule" {
@@ -101,7 +90,7 @@ test "the checks refuse a plan that breaks any one rule" {
 }
 
 fn may_follow(saved: [Job], jobs: [Job]) -> Bool {
-  checked_plan(team_with(""), saved, jobs) is not none
+  checked_plan(two_testers(""), saved, jobs) is not none
 }
 
 test "the checks refuse a plan that doesn't go on from the saved round" {
@@ -134,12 +123,12 @@ test "the checks let a plan leave pairs out only if it's full, and pass the limi
 
 test "the checks refuse to change a full round, even if no pair is then left out" {
   saved = [planned(1, 0, [0, 0, 0]), planned(2, 0, [0, 0, 1]), planned(3, 0, [0, 1, 0])]
-  team = team_with("limit 3 setups")
+  team = two_testers("limit 3 setups")
   expect checked_plan(team, saved, saved) is not none
   expect checked_plan(team, saved, saved[1..] + [planned(4, 0, [1, 0, 0])]) is none
 
   start: List<Job> = [planned(1, 0, [0, 0, 0]), planned(2, 0, [0, 1, 1]), planned(3, 0, [1, 0, 1])]
   (full, complete) = (start + [planned(4, 0, [1, 1, 1])], start + [planned(5, 0, [1, 1, 0])])
-  expect checked_plan(team_with("limit 5 setups"), full, complete) is not none
-  expect checked_plan(team_with("limit 4 setups"), full, complete) is none
+  expect checked_plan(two_testers("limit 5 setups"), full, complete) is not none
+  expect checked_plan(two_testers("limit 4 setups"), full, complete) is none
 }

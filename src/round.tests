@@ -1,19 +1,8 @@
 import ./model { done, planned }
-import ./parse
-
-fn team_with(rules: Str) -> Team {
-  parse.read_team("""
-    setting A: 0, 1
-    setting B: 0, 1
-    setting C: 0, 1
-    machine Ann / PC
-    machine Bo / PC: A = 1
-    {rules}
-    """)
-}
+import ./small_teams { two_testers }
 
 test "a job is dropped for the first reason that applies" {
-  team = team_with("forbid A = 0, B = 1")
+  team = two_testers("forbid A = 0, B = 1")
   saved = [
     planned(1, 1, [0, 1, 0]),
     done(2, 0, [0, 1, 1]),
@@ -34,12 +23,12 @@ test "spare planned jobs go from the highest number down, unless they're require
   // The first four have every pair, and so do the last four.
   setups = [[0, 0, 0], [0, 1, 1], [1, 0, 1], [1, 1, 0], [1, 1, 1], [1, 0, 0], [0, 1, 0], [0, 0, 1]]
   saved = List.filled_by(8, at => planned(at + 1, 0, setups[at]))
-  expect without_spares(team_with(""), saved, []) == saved[..4]
-  expect without_spares(team_with("require A = 1, B = 1, C = 1"), saved, []) == saved[..5]
+  expect without_spares(two_testers(""), saved, []) == saved[..4]
+  expect without_spares(two_testers("require A = 1, B = 1, C = 1"), saved, []) == saved[..5]
 }
 
 test "a new setup can make a planned job spare" {
   saved = [planned(1, 0, [0, 0, 0]), done(2, 0, [0, 0, 1]), planned(3, 0, [0, 1, 0])]
-  expect without_spares(team_with(""), saved, []) == saved
-  expect without_spares(team_with(""), saved, [[1, 0, 0]]) == saved[1..]
+  expect without_spares(two_testers(""), saved, []) == saved
+  expect without_spares(two_testers(""), saved, [[1, 0, 0]]) == saved[1..]
 }

@@ -1,6 +1,7 @@
 import ./cover
 import ./model { done, planned }
 import ./parse
+import ./small_teams { one_tester }
 
 test "each setup that goes loses the fewest pairs of those that aren't required" (seed: Int) {
   team = model.demanding_team(seed)
@@ -26,10 +27,6 @@ fn pairs_without_one(team: Team, saved: [Setup], new_setups: [Setup]) -> List<In
     .map(rest => model.pairs_in(rest).size)
 }
 
-fn team_with(rules: Str) -> Team {
-  parse.read_team("setting A: 0, 1\nsetting B: 0, 1\nsetting C: 0, 1\nmachine Ann / PC\n{rules}")
-}
-
 fn all_planned(setups: [Setup]) -> List<Job> {
   List.filled_by(setups.size, at => planned(at + 1, 0, setups[at]))
 }
@@ -39,7 +36,7 @@ fn selected(team: Team, saved: [Job]) -> Selection {
 }
 
 test "required setups stay past the limit, and no other new one does" {
-  team = team_with("limit 1 setup\nrequire A = 0, B = 0, C = 0\nrequire A = 0, B = 0, C = 1")
+  team = one_tester("limit 1 setup\nrequire A = 0, B = 0, C = 0\nrequire A = 0, B = 0, C = 1")
   expect selected(team, []).new_setups.sorted() == [[0, 0, 0], [0, 0, 1]]
 
   saved = [planned(1, 0, [1, 1, 1]), done(2, 0, [0, 0, 0])]
@@ -48,15 +45,15 @@ test "required setups stay past the limit, and no other new one does" {
 
 test "the limit isn't passed for two required lines that one of the setups meets" {
   (a, b) = (each(0, 1), each(0, 1))
-  team = team_with("forbid C = 1\nlimit 1 setup\nrequire A = {a}\nrequire B = {b}")
+  team = one_tester("forbid C = 1\nlimit 1 setup\nrequire A = {a}\nrequire B = {b}")
   expect selected(team, []).new_setups == [[a, b, 0]]
 }
 
 test "a new setup takes a planned one's place if the whole plan fits, and not in a full round" {
   saved = all_planned([[0, 0, 0], [0, 1, 1], [1, 0, 1], [1, 1, 1]])
-  expect selected(team_with("limit 5 setups"), saved)
+  expect selected(one_tester("limit 5 setups"), saved)
     == Selection { kept: saved[..3], new_setups: [[1, 1, 0]] }
-  expect selected(team_with("limit {each(3, 4)} setups"), saved)
+  expect selected(one_tester("limit {each(3, 4)} setups"), saved)
     == Selection { kept: saved, new_setups: [] }
 }
 
@@ -71,7 +68,7 @@ test "a setup is put back if leaving it out made more room than was needed" {
 }
 
 test "a cut plan that a trade could complete stays cut, and still does once it's saved" {
-  team = team_with("setting D: 0, 1\nlimit 5 setups")
+  team = one_tester("setting D: 0, 1\nlimit 5 setups")
   saved = all_planned([[1, 1, 1, 0], [1, 1, 1, 1]])
   expect selected(Team { ..team, limit: none }, saved).size() == 6
 
@@ -84,7 +81,7 @@ test "a cut plan that a trade could complete stays cut, and still does once it's
 }
 
 test "so does one that a trade could complete once a setup was marked done" {
-  team = team_with("setting D: 0, 1\nlimit 5 setups")
+  team = one_tester("setting D: 0, 1\nlimit 5 setups")
   var saved = all_planned([[0, 1, 0, 1], [0, 0, 0, 0], [0, 1, 1, 1], [0, 0, 1, 0], [0, 0, 1, 1]])
   saved[4].is_done = each(false, true)
   expect selected(team, saved) == Selection { kept: saved, new_setups: [] }
@@ -92,7 +89,7 @@ test "so does one that a trade could complete once a setup was marked done" {
 
 test "a required setup fits a full round if it makes a planned one spare" {
   saved = [planned(1, 0, [1, 1, 0]), planned(2, 0, [0, 1, 0]), done(3, 0, [1, 0, 0])]
-  expect selected(team_with("require C = 1\nlimit 3 setups"), saved)
+  expect selected(one_tester("require C = 1\nlimit 3 setups"), saved)
     == Selection { kept: saved[1..], new_setups: [[1, 1, 1]] }
 }
 
