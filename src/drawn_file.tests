@@ -3,10 +3,11 @@
 import random
 import unicode
 import ./jobs { Job }
+import ./model
 import ./team { Condition, Minutes, Team }
 
-// `team` is what the text means.
-pub data File { text: Text, team: Team }
+// `team` and `saved` are what the text means.
+pub data File { text: Text, team: Team, saved: List<Job> = [] }
 
 // These are easy to misread. Some are part of another, differ by an accent, are keywords or
 // numbers, or contain a mark that means something elsewhere in a line.
@@ -55,12 +56,14 @@ pub fn write(plain_team: Team, seed: Int) -> File {
   File { text: text + pick(["", "\n"], edit rng), team }
 }
 
-// Lines to add to the end of the team's file, in any order.
-pub fn write_round(team: Team, saved: [Job], seed: Int) -> Text {
+// The file that `write` gives, and then the lines of a random saved round, in any order.
+pub fn write_with_round(plain_team: Team, seed: Int) -> File {
+  File { text, team, .. } = write(plain_team, seed)
+  saved = model.random_round(team, seed)
   var rng = random.stream(seed, 8)
   var lines = saved.map(job => "\n{saved_line(team, job, edit rng)}")
   rng.shuffle(edit lines)
-  lines.join("")
+  File { text: text + lines.join(""), team, saved }
 }
 
 fn saved_line(team: Team, job: Job, edit rng: random.Rng) -> Text {

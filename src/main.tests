@@ -85,7 +85,7 @@ test "--tester takes a name that's copied from the file, whatever its spacing" {
 }
 
 test "worksheets that are printed one at a time are those of the whole plan" (seed: Int) {
-  drawn_file.File { text, team } = drawn_file.write(model.demanding_team(seed), seed)
+  drawn_file.File { text, team, .. } = drawn_file.write(model.demanding_team(seed), seed)
 
   // A tester may give their name in any way that the file could.
   var rng = random.stream(seed, 5)
@@ -118,7 +118,7 @@ test "a mistake in the file exits with 1, and prints no plan" with scenarios {
 }
 
 test "a file is refused just when a required setup can't be tested, and says why" (seed: Int) {
-  drawn_file.File { text, team } = drawn_file.write(model.hopeful_team(seed), seed)
+  drawn_file.File { text, team, .. } = drawn_file.write(model.hopeful_team(seed), seed)
   (workable, testable) = (model.all_workable(team), model.all_testable(team))
   var true_refusals = List<Mistake>()
   for required in team.required {
@@ -486,8 +486,8 @@ fn without_dropped(plan: Str) -> Text {
 
 test "a saved plan stays the same, whichever setups are then marked done" (seed: Int) {
   plain_team = each(model.demanding_team(seed), model.limited_team(seed), model.switches_team(seed))
-  drawn_file.File { text, team } = drawn_file.write(plain_team, seed)
-  before = text + drawn_file.write_round(team, model.random_round(team, seed), seed) + "\n"
+  text = drawn_file.write(plain_team, seed).text
+  before = drawn_file.write_with_round(plain_team, seed).text + "\n"
   saved = text_for(before, :saved_lines)
   expect text_for("{text}\n{saved}", :whole_plan) == without_dropped(text_for(before, :whole_plan))
 
@@ -1004,11 +1004,9 @@ test "--save keeps the comment of each setup that stays" with scenarios {
 }
 
 test "nothing on a saved line is lost by saving again, if its setup stays" (seed: Int) {
-  drawn_file.File { text, team } = drawn_file.write(model.limited_team(seed), seed)
-  before = model.random_round(team, seed)
-  lines = text_for(text + drawn_file.write_round(team, before, seed), :saved_lines)
-  for job in parse.read_saved(team, lines) {
-    if before.first_where(each => each.number == job.number) is some(earlier) {
+  file = drawn_file.write_with_round(model.limited_team(seed), seed)
+  for job in parse.read_saved(file.team, text_for(file.text, :saved_lines)) {
+    if file.saved.first_where(each => each.number == job.number) is some(earlier) {
       expect job == earlier
     } else {
       expect job.comment == ""

@@ -53,10 +53,9 @@ test "a team that's written out in any way is read back the same" (seed: Int) {
 }
 
 test "a round that's written out in any way is read back the same" (seed: Int) {
-  drawn_file.File { text, team } = drawn_file.write(model.demanding_team(seed), seed)
-  saved = model.random_round(team, seed)
-  whole = text + drawn_file.write_round(team, saved, seed)
-  expect read_team(whole) == team and read_saved(team, whole) == saved
+  drawn_file.File { text, team, saved } =
+    drawn_file.write_with_round(model.demanding_team(seed), seed)
+  expect read_team(text) == team and read_saved(team, text) == saved
 }
 
 // Besides LF, Unicode says that these end a line, though editors differ on which to show that way.

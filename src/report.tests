@@ -7,21 +7,16 @@ import ./parse
 
 test "all of a drawn file's printed plan agrees with the model" (seed: Int) {
   team = each(model.demanding_team(seed), model.limited_team(seed))
-  expect_true_plan(drawn_file.write(team, seed), [])
+  expect_true_plan(drawn_file.write(team, seed))
 }
 
-test "so does the plan of a file that has a saved round" (seed: Int) {
-  plain_team = each(model.demanding_team(seed), model.limited_team(seed), model.switches_team(seed))
-  drawn_file.File { text, team } = drawn_file.write(plain_team, seed)
-  saved = model.random_round(team, seed)
-  expect_true_plan(
-    drawn_file.File { text: text + drawn_file.write_round(team, saved, seed), team },
-    saved,
-  )
+test "all of the printed plan of a drawn file with a round agrees with the model" (seed: Int) {
+  team = each(model.demanding_team(seed), model.limited_team(seed), model.switches_team(seed))
+  expect_true_plan(drawn_file.write_with_round(team, seed))
 }
 
-fn expect_true_plan(file: drawn_file.File, saved: [Job]) {
-  drawn_file.File { text, team } = file
+fn expect_true_plan(file: drawn_file.File) {
+  drawn_file.File { text, team, saved } = file
   read = parse.read_team(text)
   printed = rows_of(whole_plan(read, plan.make_plan(read, parse.read_saved(read, text))))
 

@@ -80,7 +80,7 @@ test "a cut plan that a trade could complete stays cut, and still does once it's
     == Selection { kept: all_planned(setups), new_setups: [] }
 }
 
-test "so does one that a trade could complete once a setup was marked done" {
+test "a full round stays as it is, though a trade could complete it once a setup is done" {
   team = one_tester("setting D: 0, 1\nlimit 5 setups")
   var saved = all_planned([[0, 1, 0, 1], [0, 0, 0, 0], [0, 1, 1, 1], [0, 0, 1, 0], [0, 0, 1, 1]])
   saved[4].is_done = each(false, true)
