@@ -2,7 +2,6 @@
 import big
 import ./cover { is_met }
 import ./coverage { is_covered }
-import ./draft { Draft }
 import ./jobs { Job, Number, can_run, setups_in }
 import ./pairs { Pair, has_pair, is_pair, pairs_of }
 import ./setups { Setup, is_forbidden, matches, meets_all }
@@ -90,33 +89,6 @@ pub fn usable(team: Team, saved: [Job]) -> List<Job> {
   claim result == saved.filter(job => is_usable(team, job))
 
   saved.filter(job => fault(team, job) is none)
-}
-
-// Leaves out the planned jobs that add nothing to the others and the new setups, from the highest
-// number down.
-pub fn without_spares(team: Team, usable_jobs: [Job], new_setups: [Setup]) -> List<Job> {
-  if usable_jobs.is_empty() { return [] }
-  var draft = draft_of(team, usable_jobs, new_setups)
-
-  // Removing a setup from the draft leaves those before it in their positions.
-  var kept = List<Job>()
-  for position, job in reverse usable_jobs {
-    if not job.is_done and draft.is_spare(team, position) {
-      _ = draft.remove(position)
-    } else {
-      kept.push(job)
-    }
-  }
-
-  kept.reversed()
-}
-
-// The jobs' setups come first, in their order.
-pub fn draft_of(team: Team, jobs: [Job], new_setups: [Setup]) -> Draft {
-  var draft = Draft.new(team.settings, [])
-  for job in jobs { draft.add(job.setup) }
-  for setup in new_setups { draft.add(setup) }
-  draft
 }
 
 pub fn check_changes(team: Team, saved: [Job], jobs: [Job]) -> Bool {

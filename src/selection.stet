@@ -1,7 +1,6 @@
 // Decides which setups a plan has, within the team's limit.
 import ./draft { Draft }
 import ./jobs { Job }
-import ./round
 import ./setups { Setup, matches }
 import ./team { Pattern, Team }
 
@@ -12,10 +11,37 @@ pub data Selection { kept: List<Job>, new_setups: List<Setup> }
 
 // Keeps the saved jobs that aren't spare beside these new setups.
 fn Selection.new(team: Team, usable: [Job], new_setups: [Setup]) -> Selection {
-  Selection { kept: round.without_spares(team, usable, new_setups), new_setups }
+  Selection { kept: without_spares(team, usable, new_setups), new_setups }
 }
 
 fn Selection.size(self) -> Int { @kept.size + @new_setups.size }
+
+// Leaves out the planned jobs that add nothing to the others and the new setups, from the highest
+// number down.
+fn without_spares(team: Team, usable: [Job], new_setups: [Setup]) -> List<Job> {
+  if usable.is_empty() { return [] }
+  var draft = draft_of(team, usable, new_setups)
+
+  // Removing a setup from the draft leaves those before it in their positions.
+  var kept = List<Job>()
+  for position, job in reverse usable {
+    if not job.is_done and draft.is_spare(team, position) {
+      _ = draft.remove(position)
+    } else {
+      kept.push(job)
+    }
+  }
+
+  kept.reversed()
+}
+
+// The jobs' setups come first, in their order.
+fn draft_of(team: Team, jobs: [Job], new_setups: [Setup]) -> Draft {
+  var draft = Draft.new(team.settings, [])
+  for job in jobs { draft.add(job.setup) }
+  for setup in new_setups { draft.add(setup) }
+  draft
+}
 
 // Going by pairs alone, a cut may leave out a setup that meets several `require` lines, and then
 // need one for each. So the later strategies favor a few setups that meet all the lines together.
@@ -94,7 +120,7 @@ data Ranking { setups: List<Setup>, required_count: Size }
 // The favored setups are some of the wanted ones, and only go once no other can.
 fn rank(team: Team, usable: [Job], wanted: [Setup], favored: [Setup] = []) -> Ranking {
   others = wanted.filter(setup => not favored.has(setup))
-  var draft = round.draft_of(team, usable, favored + others), left_out = List<Setup>()
+  var draft = draft_of(team, usable, favored + others), left_out = List<Setup>()
   for start in [usable.size + favored.size, usable.size] {
     while least_needed(team, draft, start) is some(position) {
       left_out.push(draft.remove(position))

@@ -1,7 +1,8 @@
 import ./cover
 import ./model { done, planned }
 import ./parse
-import ./small_teams { one_tester }
+import ./small_teams { one_tester, two_testers }
+import ./round
 
 test "each setup that goes loses the fewest pairs of those that aren't required" (seed: Int) {
   team = model.demanding_team(seed)
@@ -33,6 +34,20 @@ fn all_planned(setups: [Setup]) -> List<Job> {
 
 fn selected(team: Team, saved: [Job]) -> Selection {
   select(team, saved, cover.choose_setups(team, saved.map(job => job.setup)))
+}
+
+test "spare planned jobs go from the highest number down, unless they're required" {
+  // The first four have every pair, and so do the last four.
+  setups = [[0, 0, 0], [0, 1, 1], [1, 0, 1], [1, 1, 0], [1, 1, 1], [1, 0, 0], [0, 1, 0], [0, 0, 1]]
+  saved = List.filled_by(8, at => planned(at + 1, 0, setups[at]))
+  expect without_spares(two_testers(""), saved, []) == saved[..4]
+  expect without_spares(two_testers("require A = 1, B = 1, C = 1"), saved, []) == saved[..5]
+}
+
+test "a new setup can make a planned job spare" {
+  saved = [planned(1, 0, [0, 0, 0]), done(2, 0, [0, 0, 1]), planned(3, 0, [0, 1, 0])]
+  expect without_spares(two_testers(""), saved, []) == saved
+  expect without_spares(two_testers(""), saved, [[1, 0, 0]]) == saved[1..]
 }
 
 test "required setups stay past the limit, and no other new one does" {
