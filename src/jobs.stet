@@ -46,6 +46,16 @@ pub spec fn is_in_order(jobs: [Job]) -> Bool {
   }
 }
 
+pub fn check_in_order(jobs: [Job]) -> Bool {
+  claim result == is_in_order(jobs)
+
+  for at in 1..jobs.size {
+    if not jobs[at - 1].is_before(jobs[at]) { return false }
+  }
+
+  true
+}
+
 pub fn Job.is_before(self, other: Job) -> Bool {
   claim result == (@number.value() < other.number.value())
 

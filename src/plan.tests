@@ -1,4 +1,5 @@
 import ./model { done, planned }
+import ./setups { Setup }
 import ./small_teams { two_testers }
 
 test "every team gets a good plan, and always the same one" (seed: Int) {
