@@ -1,27 +1,16 @@
-// Makes the plan. The searches only propose one, and the checks here decide whether it's printed.
-part steady
-
+// Makes the plan. The searches only propose one, and the rules' checks decide whether it's printed.
 import ./cover { can_be_tested, is_met, is_true_refusal }
 import ./coverage { Entry, is_true_account }
+import ./drops { Drop, are_true_drops }
 import ./jobs { Job, setups_in }
-import ./round { Drop, adds_to, are_true_drops, goes_on_from, usable_setups }
-import ./rules {
-  check_good, has_all_testable, is_good, is_needed, is_only_to_meet_a_line, only_match,
-}
+import ./round { usable_setups }
+import ./rules { goes_on_from, has_all_testable, heeds_limit, is_good, is_steady }
 import ./selection { Selection }
-import ./setups { is_testable }
 import ./share
-import ./team { Team, is_below_limit, is_within_limit }
+import ./team { Team }
 
 // An entry knows a setup by the position of its job.
 pub data Plan { jobs: List<Job>, entries: List<Entry>, dropped: List<Drop> }
-
-// Only saved jobs and required setups can take a plan past its limit.
-spec fn heeds_limit(team: Team, saved: [Job], jobs: [Job]) -> Bool {
-  is_within_limit(team, jobs.size) or every at, job in jobs {
-    saved.has(job) or is_only_to_meet_a_line(team, setups_in(jobs), at)
-  }
-}
 
 // The saved jobs have to be in order.
 pub fn make_plan(team: Team, saved: [Job]) -> Plan {
@@ -51,30 +40,14 @@ pub fn make_plan(team: Team, saved: [Job]) -> Plan {
   Selection { kept, new_setups } = selection.select(team, usable, wanted)
   jobs = kept + share.share_out(team, kept, new_setups, round.highest_number(saved))
   plan = checked_plan(team, saved, jobs) else panic("the search proposed a plan that breaks a rule")
-  proof required_are_possible(team, saved, plan.jobs)
+  proof rules.required_are_possible(team, saved, plan.jobs)
   prove if is_good(team, saved) and has_all_testable(team, setups_in(saved)) {
     plan.jobs == saved
   } by {
-    a_complete_round_needs_no_change(team, saved, plan.jobs)
+    rules.a_complete_round_needs_no_change(team, saved, plan.jobs)
   }
 
   plan
-}
-
-// The job that meets a `require` line is either a usable saved one, or one that can be tested.
-proof fn required_are_possible(team: Team, saved: [Job], jobs: [Job]) {
-  require is_good(team, jobs), goes_on_from(team, saved, jobs)
-  claim every required in team.required {
-    is_met(usable_setups(team, saved), required) or can_be_tested(team, required.pattern)
-  }
-
-  prove every job in jobs {
-    if job.is_done {
-      usable_setups(team, saved).has(job.setup)
-    } else {
-      is_testable(team, job.setup)
-    }
-  }
 }
 
 fn checked_plan(team: Team, saved: [Job], jobs: List<Job>) -> Plan? {
@@ -87,25 +60,10 @@ fn checked_plan(team: Team, saved: [Job], jobs: List<Job>) -> Plan? {
       and heeds_limit(team, saved, jobs)
       and is_steady(team, saved, jobs))
 
-  entries = try check_good(team, jobs)
-  passes = round.check_changes(team, saved, jobs)
-    and check_limit(team, saved, jobs)
-    and (team.has_room(saved.size) or jobs == saved or check_good(team, saved) is none)
+  entries = try rules.check_good(team, jobs)
+  passes = rules.check_goes_on_from(team, saved, jobs)
+    and rules.check_heeds_limit(team, saved, jobs)
+    and rules.check_steady(team, saved, jobs)
   if not passes { return none }
-  Plan { dropped: round.dropped(team, saved, jobs), jobs, entries }
-}
-
-fn check_limit(team: Team, saved: [Job], jobs: [Job]) -> Bool {
-  claim result == heeds_limit(team, saved, jobs)
-
-  if team.allows(jobs.size) { return true }
-  setups = jobs.map(job => job.setup)
-  for at, job in jobs {
-    if saved.has(job) { continue }
-    if not team.required.any(required => only_match(setups, required.pattern) == at) {
-      return false
-    }
-  }
-
-  true
+  Plan { dropped: drops.dropped(team, saved, jobs), jobs, entries }
 }

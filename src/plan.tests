@@ -67,9 +67,9 @@ test "a plan fits whenever some of the uncut plan's setups would meet every line
 }
 
 // Each job is written as its machine, and then its options.
-fn passes(rules: Str, jobs: [[Int; 4]]) -> Bool {
+fn passes(lines: Str, jobs: [[Int; 4]]) -> Bool {
   numbered = List.filled_by(jobs.size, at => planned(at + 1, jobs[at][0], jobs[at][1..]))
-  checked_plan(two_testers(rules), [], numbered) is not none
+  checked_plan(two_testers(lines), [], numbered) is not none
 }
 
 test "the checks refuse a plan that breaks any one rule" {
@@ -117,9 +117,9 @@ test "the checks let a plan leave pairs out only if it's full, and pass the limi
   expect not passes("limit 3 setups", good)
   expect not passes("limit 2 setups\nrequire A = 1", good[..2])
 
-  rules = "limit 1 setup\nrequire A = 0, B = 0\nrequire A = 0, B = 1"
-  expect passes(rules, good[..2])
-  expect not passes(rules, good[..3])
+  lines = "limit 1 setup\nrequire A = 0, B = 0\nrequire A = 0, B = 1"
+  expect passes(lines, good[..2])
+  expect not passes(lines, good[..3])
 }
 
 test "the checks refuse to change a full round, even if no pair is then left out" {

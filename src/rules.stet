@@ -1,11 +1,14 @@
-// What makes a list of jobs a good plan. Each rule is a spec function, and is followed by its
-// check, which is named after it and is proved to refuse just what breaks it.
+// What makes a list of jobs a good plan. Each rule is a spec function, and is followed by a check
+// that's named after it, and is proved to refuse just what breaks it.
+part consequences, round_rules
+
+import ./cover { can_be_tested, is_met }
 import ./coverage { Entry, is_covered, is_true_account, is_untestable }
 import ./jobs { Job, can_run, check_in_order, is_in_order, setups_in }
-import ./pairs { Pair, has_pair, is_pair }
-import ./round
-import ./setups { Setup, is_workable, matches, meets_all }
-import ./team { Condition, Team, is_below_limit }
+import ./pairs { Pair, has_pair, is_pair, pairs_of }
+import ./round { is_usable, usable_setups }
+import ./setups { Setup, is_testable, is_workable, matches, meets_all }
+import ./team { Condition, Team, is_below_limit, is_within_limit }
 
 pub spec fn is_good(team: Team, jobs: [Job]) -> Bool {
   is_in_order(jobs)
@@ -15,8 +18,7 @@ pub spec fn is_good(team: Team, jobs: [Job]) -> Bool {
     and (has_all_testable(team, setups_in(jobs)) or not is_below_limit(team, jobs.size))
 }
 
-// Returns none if the jobs aren't good, and otherwise their coverage, which is slow to work out
-// again.
+// If the jobs are good, this returns their coverage, which would be slow to work out again.
 pub fn check_good(team: Team, jobs: [Job]) -> List<Entry>? {
   claim if result is some(entries) { is_true_account(team, setups_in(jobs), entries) }
   claim (result is not none) == is_good(team, jobs)
@@ -73,11 +75,11 @@ fn check_all_testable(entries: [Entry]) -> Bool {
   entries.all(entry => entry.status is not :left_out)
 }
 
-pub spec fn is_only_match(setups: [Setup], at: Int, pattern: [Condition]) -> Bool {
+spec fn is_only_match(setups: [Setup], at: Int, pattern: [Condition]) -> Bool {
   every other, setup in setups { meets_all(setup, pattern) == (other == at) }
 }
 
-pub fn only_match(setups: [Setup], pattern: [Condition]) -> Size? {
+fn only_match(setups: [Setup], pattern: [Condition]) -> Size? {
   claim if result is some(at) { is_only_match(setups, at, pattern) }
   claim every at in 0..setups.size {
     if is_only_match(setups, at, pattern) { result == at }
@@ -87,7 +89,7 @@ pub fn only_match(setups: [Setup], pattern: [Condition]) -> Size? {
   if setups.find_last_where(setup => matches(setup, pattern)) == first { first } else { none }
 }
 
-pub spec fn is_only_to_meet_a_line(team: Team, setups: [Setup], at: Int) -> Bool {
+spec fn is_only_to_meet_a_line(team: Team, setups: [Setup], at: Int) -> Bool {
   any required in team.required { is_only_match(setups, at, required.pattern) }
 }
 
@@ -96,7 +98,7 @@ spec fn is_only_holder(setups: [Setup], at: Int, pair: Pair) -> Bool {
 }
 
 // Without this setup, the plan would lose a required setup or a pair.
-pub spec fn is_needed(team: Team, setups: [Setup], at: Int) -> Bool {
+spec fn is_needed(team: Team, setups: [Setup], at: Int) -> Bool {
   is_only_to_meet_a_line(team, setups, at) or any pair: Pair {
     is_pair(team.settings, pair) and is_only_holder(setups, at, pair)
   }

@@ -1,4 +1,5 @@
 import ./model { done, planned }
+import ./round
 import ./selection
 import ./small_teams { two_testers }
 
@@ -14,7 +15,7 @@ test "a job is dropped for the first reason that applies" {
     Job { ..done(7, 0, [0, 0, 0]), place: :gone("Cy", "PC") },
   ]
 
-  kept = selection.select(team, usable(team, saved), []).kept
+  kept = selection.select(team, round.usable(team, saved), []).kept
   expect kept == saved[5..]
   expect dropped(team, saved, kept).map(drop => "{drop.job.number} {drop.reason.name}")
     == ["1 forbidden", "2 forbidden", "3 cannot_run", "4 cannot_run", "5 spare"]

@@ -1,9 +1,21 @@
-// Once a plan is saved, planning again leaves it as it is, however much of it is done by then.
-part of plan
+// What follows from the rules: a plan exists only if its `require` lines can be met, and once it's
+// saved, planning again leaves it as it is, however much of it is done by then.
+part of rules
 
-// A good saved round that fills the limit or passes it is never changed.
-spec fn is_steady(team: Team, saved: [Job], jobs: [Job]) -> Bool {
-  is_below_limit(team, saved.size) or jobs == saved or not is_good(team, saved)
+// The job that meets a `require` line is either a usable saved one, or one that can be tested.
+pub proof fn required_are_possible(team: Team, saved: [Job], jobs: [Job]) {
+  require is_good(team, jobs), goes_on_from(team, saved, jobs)
+  claim every required in team.required {
+    is_met(usable_setups(team, saved), required) or can_be_tested(team, required.pattern)
+  }
+
+  prove every job in jobs {
+    if job.is_done {
+      usable_setups(team, saved).has(job.setup)
+    } else {
+      is_testable(team, job.setup)
+    }
+  }
 }
 
 // They're the same jobs, except that some planned ones may now be done.
@@ -19,7 +31,7 @@ pub proof fn marking_done_keeps_a_plan_good(team: Team, jobs: [Job], saved: [Job
   claim is_good(team, saved)
 }
 
-proof fn a_complete_round_needs_no_change(team: Team, saved: [Job], jobs: [Job]) {
+pub proof fn a_complete_round_needs_no_change(team: Team, saved: [Job], jobs: [Job]) {
   require is_good(team, saved), is_good(team, jobs), goes_on_from(team, saved, jobs)
   require has_all_testable(team, setups_in(saved))
   claim jobs == saved
