@@ -15,12 +15,12 @@ pub spec fn is_met(setups: [Setup], required: Requirement) -> Bool {
   any setup in setups { meets_all(setup, required.pattern) }
 }
 
-// It names the line of a required setup that isn't among those kept and really can't be tested, and
-// gives the true reason.
-pub spec fn is_true_refusal(team: Team, kept: [Setup], mistake: Mistake) -> Bool {
+// It names the line of a required setup that isn't among those saved and really can't be tested,
+// and gives the true reason.
+pub spec fn is_true_refusal(team: Team, saved: [Setup], mistake: Mistake) -> Bool {
   any required in team.required {
     mistake.line_number == required.line_number
-      and not is_met(kept, required)
+      and not is_met(saved, required)
       and not can_be_tested(team, required.pattern)
       and mistake.message == reason_for(team, required)
   }
@@ -36,13 +36,13 @@ spec fn reason_for(team: Team, required: Requirement) -> Str {
   }
 }
 
-// Returns the setups that are needed beside the kept ones.
-pub fn choose_setups(team: Team, kept: [Setup]) -> List<Setup> {
-  claim if fails mistake { is_true_refusal(team, kept, mistake) }
+// Returns the setups that are needed beside the saved ones.
+pub fn choose_setups(team: Team, saved: [Setup]) -> List<Setup> {
+  claim if fails mistake { is_true_refusal(team, saved, mistake) }
 
   var rng = random.new(1)  // The seed is fixed, so that a file always gives the same plan.
-  var draft = Draft.new(team.settings, kept)
-  unmet = team.required.filter(required => not kept.any(setup => matches(setup, required.pattern)))
+  var draft = Draft.new(team.settings, saved)
+  unmet = team.required.filter(required => not saved.any(setup => matches(setup, required.pattern)))
 
   // A fuller requirement may meet a looser one too, so it goes first.
   for required in unmet.sorted_by(each => -each.pattern.size) {
@@ -60,7 +60,7 @@ pub fn choose_setups(team: Team, kept: [Setup]) -> List<Setup> {
 
   rest = Team { ..team, required: unmet }
   draft.prune(rest)
-  shrink.shorten(rest, kept, draft, rng)
+  shrink.shorten(rest, saved, draft, rng)
 }
 
 // Returns a testable setup with the wanted options and many new pairs, if there's any.

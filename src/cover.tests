@@ -8,23 +8,23 @@ test "covers all that can be tested, with no setup to spare" (seed: Int) {
   model.expect_good_cover(team, choose_setups(team, []))
 }
 
-test "adds just what the kept setups lack" (seed: Int, count: u8) {
+test "adds just what the saved setups lack" (seed: Int, count: u8) {
   team = model.hopeful_team(seed)
   var rng = random.stream(seed, 1)
-  kept = rng.sample(model.all_workable(team), count % 12)
-  available = kept + model.all_testable(team)
-  added = choose_setups(team, kept) catch _ {
+  saved = rng.sample(model.all_workable(team), count % 12)
+  available = saved + model.all_testable(team)
+  added = choose_setups(team, saved) catch _ {
     expect not model.has_required(team, available)
     return
   }
 
-  model.expect_good_cover(team, added, kept)
+  model.expect_good_cover(team, added, saved)
 }
 
 test "one more option takes no more setups than the largest other setting has options" {
   settings = "setting A: 0, 1, 2, 3\nsetting B: 0, 1, 2, 3\nsetting C: 0, 1, 2\nmachine Ann / PC\n"
-  kept = choose_setups(parse.read_team("{settings}setting Zoom: 1, 2"), [])
-  expect choose_setups(parse.read_team("{settings}setting Zoom: 1, 2, 3"), kept).size == 4
+  saved = choose_setups(parse.read_team("{settings}setting Zoom: 1, 2"), [])
+  expect choose_setups(parse.read_team("{settings}setting Zoom: 1, 2, 3"), saved).size == 4
 }
 
 test "required setups stay even if they add no pair, but a repeated one appears once" {

@@ -1,5 +1,5 @@
 // A list of setups that's being worked on, with a count of how many of them have each pair. The
-// counts also include the kept setups, which aren't in the list, since they can't be changed.
+// counts also include the saved setups, which aren't in the list, since they can't be changed.
 import ./pairs { Choice, Pair }
 import ./setups { Setup, matches }
 import ./team { Setting, Team }
@@ -11,10 +11,10 @@ pub type Draft {
   starts: List<Int>,
   option_count: Int,
   counts: List<u32>,  // Indexed by `slot`.
-  kept_pair_count: Int = 0,
+  saved_pair_count: Int = 0,
 }
 
-pub fn Draft.new(settings: [Setting], kept: [Setup]) -> Draft {
+pub fn Draft.new(settings: [Setting], saved: [Setup]) -> Draft {
   var starts = List<Int>(), option_count = 0
   for setting in settings {
     starts.push(option_count)
@@ -23,9 +23,9 @@ pub fn Draft.new(settings: [Setting], kept: [Setup]) -> Draft {
 
   counts = List.filled(option_count * option_count, u32(0))
   var draft = Draft { starts, option_count, counts }
-  for setup in kept {
+  for setup in saved {
     each_pair_in(setup, pair => {
-      if not draft.has(pair) { draft.kept_pair_count += 1 }
+      if not draft.has(pair) { draft.saved_pair_count += 1 }
       draft.counts[draft.slot(pair.first, pair.second)] += 1
     })
   }
@@ -41,8 +41,8 @@ pub fn Draft.slot(self, a: Choice, b: Choice) -> Int {
 
 pub fn Draft.slot_count(self) -> Int { @counts.size }
 
-// How many different pairs the setups have that no kept one does.
-pub fn Draft.new_pair_count(self) -> Int { @counts.count(count => count > 0) - @kept_pair_count }
+// How many different pairs the setups have that no saved one does.
+pub fn Draft.new_pair_count(self) -> Int { @counts.count(count => count > 0) - @saved_pair_count }
 
 pub fn Draft.count(self, a: Choice, b: Choice) -> Int { @counts[@slot(a, b)] }
 

@@ -182,23 +182,23 @@ pub fn pairs_in(setups: [List<Int>]) -> Set<(Int, Int, Int, Int)> {
   found
 }
 
-// The setups can be tested. With the kept ones, they have all that's required and every pair that
+// The setups can be tested. With the saved ones, they have all that's required and every pair that
 // can be tested, and would lose some of that without any one of them. `room` is how many more
 // setups a limit allows. At 0 they may lack pairs, and below 0 each of them has to be required.
 pub fn expect_good_cover(
   team: Team,
   setups: [List<Int>],
-  kept: [List<Int>] = [],
+  saved: [List<Int>] = [],
   room: Int? = none,
 ) {
   testable = all_testable(team)
-  all = kept + setups
+  all = saved + setups
   expect setups.all(setup => testable.has(setup))
   expect has_required(team, all)
-  expect pairs_in(all) == pairs_in(kept + testable) or (room is some(left) and left <= 0)
+  expect pairs_in(all) == pairs_in(saved + testable) or (room is some(left) and left <= 0)
 
   for at in 0..setups.size {
-    others = kept + setups[..at] + setups[at + 1..]
+    others = saved + setups[..at] + setups[at + 1..]
     expect pairs_in(others).size < pairs_in(all).size or not has_required(team, others)
     if room is some(left) and left < 0 { expect not has_required(team, others) }
   }

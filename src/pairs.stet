@@ -41,9 +41,9 @@ pub fn all_pairs(settings: [Setting]) -> List<Pair> {
   for first in 0..settings.size {
     for second in first + 1..settings.size {
       invariant every pair: Pair {
-        is_done = pair.first.setting < first
+        is_visited = pair.first.setting < first
           or (pair.first.setting == first and pair.second.setting < second)
-        pairs.count_of(pair) == if is_pair(settings, pair) and is_done { 1 } else { 0 }
+        pairs.count_of(pair) == if is_pair(settings, pair) and is_visited { 1 } else { 0 }
       }
 
       pairs.append(pairs_between(settings, first, second))
@@ -64,11 +64,11 @@ fn pairs_between(settings: [Setting], first: Size, second: Size) -> List<Pair> {
   for left in 0..settings[first].options.size {
     for right in 0..settings[second].options.size {
       invariant every pair: Pair {
-        is_done = pair.first.setting == first
+        is_visited = pair.first.setting == first
           and pair.second.setting == second
           and (pair.first.option < left
             or (pair.first.option == left and pair.second.option < right))
-        pairs.count_of(pair) == if is_pair(settings, pair) and is_done { 1 } else { 0 }
+        pairs.count_of(pair) == if is_pair(settings, pair) and is_visited { 1 } else { 0 }
       }
 
       pairs.push(Pair {
@@ -92,9 +92,9 @@ pub fn pairs_of(settings: [Setting], setup: [Int]) -> List<Pair> {
   for first in 0..setup.size {
     for second in first + 1..setup.size {
       invariant every pair: Pair {
-        is_done = pair.first.setting < first
+        is_visited = pair.first.setting < first
           or (pair.first.setting == first and pair.second.setting < second)
-        pairs.has(pair) == (is_pair(settings, pair) and has_pair(setup, pair) and is_done)
+        pairs.has(pair) == (is_pair(settings, pair) and has_pair(setup, pair) and is_visited)
       }
 
       pairs.push(Pair {

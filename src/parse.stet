@@ -34,9 +34,9 @@ pub fn read_team(text: Str) -> Team {
   }
 
   var team = Team { test_minutes: default_test_minutes }
-  for done, line in lines {
+  for index, line in lines {
     // So far, no line has been lost.
-    invariant has_every_line(team, lines[..done])
+    invariant has_every_line(team, lines[..index])
 
     // And nothing has been made up.
     invariant has_only_lines(team, lines)
@@ -46,7 +46,7 @@ pub fn read_team(text: Str) -> Team {
       fail Mistake { line_number: line.number, message: problem.message }
     }
 
-    proof nothing_is_made_up(before, team, lines, done)
+    proof nothing_is_made_up(before, team, lines, index)
   }
 
   if team.settings.size < 2 {
@@ -192,9 +192,9 @@ fn add_setting(edit team: Team, text: Str) {
 
   var options = List<Text>(), keys = Set<Text>()
   names = listed.split(',').list()
-  for done, written in names {
-    invariant options.size == done
-    invariant every at in 0..done { options[at] == tidy_name(names[at]) }
+  for index, written in names {
+    invariant options.size == index
+    invariant every at in 0..index { options[at] == tidy_name(names[at]) }
 
     option = read_name(written, "an option")
     if not keys.add(unicode.name_key(option)) {
@@ -251,9 +251,9 @@ fn read_pattern(settings: [Setting], text: Str) -> Pattern {
 
   var pattern = List<Condition>()
   parts = text.split(',').list()
-  for done, written in parts {
-    invariant pattern.size == done
-    invariant every at in 0..done { is_meaning_of(settings, parts[at], pattern[at]) }
+  for index, written in parts {
+    invariant pattern.size == index
+    invariant every at in 0..index { is_meaning_of(settings, parts[at], pattern[at]) }
 
     condition = read_condition(settings, written)
     if pattern.any(earlier => earlier.setting == condition.setting) {
@@ -297,9 +297,9 @@ fn read_options(setting: Setting, listed: Str, is_negated: Bool) -> List<Int> {
 
   var is_named = List.filled(setting.options.size, false)
   names = listed.split('|').list()
-  for done, written in names {
+  for index, written in names {
     invariant every option, was_named in is_named {
-      was_named == any earlier in names[..done] { option_named(setting, earlier) == option }
+      was_named == any earlier in names[..index] { option_named(setting, earlier) == option }
     }
 
     is_named[read_option(setting, written)] = true

@@ -129,7 +129,7 @@ fn setup_list(team: Team, plan: Plan) -> Text {
     for index, setting in team.settings { row.push(setting.options[job.setup[index]]) }
     var marks = List<Text>()
     if job.is_done { marks.push("done") }
-    if is_required(team, plan, at) { marks.push("required") }
+    if is_first_to_meet_a_line(team, plan, at) { marks.push("required") }
     if not marks.is_empty() { row.push("({marks.join(", ")})") }
     rows.push(row)
   }
@@ -138,7 +138,7 @@ fn setup_list(team: Team, plan: Plan) -> Text {
 }
 
 // If a requirement leaves settings open, several setups may meet it, and only the first is marked.
-fn is_required(team: Team, plan: Plan, at: Size) -> Bool {
+fn is_first_to_meet_a_line(team: Team, plan: Plan, at: Size) -> Bool {
   require at < plan.jobs.size
   claim result == any required in team.required {
     meets_all(plan.jobs[at].setup, required.pattern)

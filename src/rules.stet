@@ -114,9 +114,9 @@ fn check_all_needed(team: Team, jobs: [Job], entries: [Entry]) -> Bool {
 
   setups = jobs.map(job => job.setup)
   var needed = Set<Int>()
-  for done, entry in entries {
+  for index, entry in entries {
     invariant every at in needed { is_needed(team, setups, at) }
-    invariant every earlier in entries[..done] {
+    invariant every earlier in entries[..index] {
       every at in 0..setups.size {
         if is_only_holder(setups, at, earlier.pair) { needed.has(at) }
       }
@@ -130,7 +130,7 @@ fn check_all_needed(team: Team, jobs: [Job], entries: [Entry]) -> Bool {
     if entry.status is :covered(positions) and positions.size == 1 { _ = needed.add(positions[0]) }
   }
 
-  for done, required in team.required {
+  for index, required in team.required {
     invariant every at in needed { is_needed(team, setups, at) }
     invariant every pair: Pair {
       every at in 0..setups.size {
@@ -138,7 +138,7 @@ fn check_all_needed(team: Team, jobs: [Job], entries: [Entry]) -> Bool {
       }
     }
 
-    invariant every earlier in team.required[..done] {
+    invariant every earlier in team.required[..index] {
       every at in 0..setups.size {
         if is_only_match(setups, at, earlier.pattern) { needed.has(at) }
       }

@@ -11,8 +11,8 @@ pub fn read_saved(team: Team, text: Str) -> List<Job> {
 
   var saved = List<Job>(), numbers = Set<Number>()
   lines = split_lines(text)
-  for done, line in lines {
-    invariant has_every_job(team, lines[..done], saved) and has_only_jobs(team, lines, saved)
+  for index, line in lines {
+    invariant has_every_job(team, lines[..index], saved) and has_only_jobs(team, lines, saved)
     invariant every job in saved { numbers.has(job.number) }
 
     if line.keyword is not (:done | :planned) { continue }

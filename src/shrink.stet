@@ -27,9 +27,9 @@ type Search {
 
 data Change { position: Size, setup: Setup, cost: Int }
 
-pub fn shorten(team: Team, kept: [Setup], take draft: Draft, take rng: random.Rng) -> List<Setup> {
+pub fn shorten(team: Team, saved: [Setup], take draft: Draft, take rng: random.Rng) -> List<Setup> {
   var best = copy draft.setups
-  fewest = fewest_possible(team, kept, best)
+  fewest = fewest_possible(team, saved, best)
   patience = steps_per_pair * draft.new_pair_count()
   var search = Search { weights: List.filled(draft.slot_count(), 1), draft, rng }
   while best.size > fewest and search.drop_one(team) and search.repair(team, patience) {
@@ -41,11 +41,11 @@ pub fn shorten(team: Team, kept: [Setup], take draft: Draft, take rng: random.Rn
 }
 
 // A setup has only one pair of any two settings, so no list with the same new pairs is shorter.
-fn fewest_possible(team: Team, kept: [Setup], setups: [Setup]) -> Int {
+fn fewest_possible(team: Team, saved: [Setup], setups: [Setup]) -> Int {
   var fewest = 0
   for second in 0..team.settings.size {
     for first in 0..second {
-      had = Set.of(kept.map(setup => (setup[first], setup[second])))
+      had = Set.of(saved.map(setup => (setup[first], setup[second])))
       added = Set.of(setups.map(setup => (setup[first], setup[second]))).difference(had)
       fewest = max(fewest, added.size)
     }

@@ -60,17 +60,17 @@ fn choices_for(team: Team, wanted: [Condition]) -> Choices {
   }
 
   var choices = team.settings.map(setting => List.filled_by(setting.options.size, at => at))
-  for done, condition in wanted {
+  for index, condition in wanted {
     invariant every at in 0..choices.size {
       every option: Int {
         choices[at].has(option)
-          == (0 <= option < team.settings[at].options.size and every earlier in wanted[..done] {
+          == (0 <= option < team.settings[at].options.size and every earlier in wanted[..index] {
             if earlier.setting == at { earlier.options.has(option) }
           })
       }
     }
 
-    invariant every earlier in wanted[..done] { earlier.setting < choices.size }
+    invariant every earlier in wanted[..index] { earlier.setting < choices.size }
 
     choices[condition.setting].retain(option => condition.options.has(option))
   }
