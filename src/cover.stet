@@ -54,7 +54,7 @@ pub fn choose_setups(team: Team, saved: [Setup]) -> List<Setup> {
   var pairs = all_pairs(team.settings)
   rng.shuffle(edit pairs)
   for pair in pairs {
-    if draft.has(pair) { continue }
+    if draft.tally.has(pair) { continue }
     if useful_setup(team, draft, pair.pattern(), edit rng) is some(setup) { draft.add(setup) }
   }
 
@@ -77,7 +77,7 @@ fn useful_setup(team: Team, draft: Draft, wanted: [Condition], edit rng: random.
     var choices =
       List.filled_by(team.settings[setting].options.size, option => Choice { setting, option })
     rng.shuffle(edit choices)
-    best = choices.max_by(choice => chosen.count(other => draft.count(choice, other) == 0))
+    best = choices.max_by(choice => chosen.count(other => draft.tally.count(choice, other) == 0))
     chosen.push(best else panic("a setting has an option"))
   }
 

@@ -106,3 +106,29 @@ pub fn pairs_of(settings: [Setting], setup: [Int]) -> List<Pair> {
 
   pairs
 }
+
+pub fn each_pair_in(setup: [Int], visit: fn(Pair)) {
+  for first in 0..setup.size {
+    for second in first + 1..setup.size { visit(pair_at(setup, first, second)) }
+  }
+}
+
+// Visits each pair that `before` has and `after` doesn't, with the pair that takes its place.
+pub fn each_changed_pair(before: [Int], after: [Int], visit: fn(Pair, Pair)) {
+  for changed in 0..before.size {
+    if before[changed] == after[changed] { continue }
+    for other in 0..before.size {
+      // If both settings changed, the pair is visited from the earlier one.
+      if other <= changed and before[other] != after[other] { continue }
+      (first, second) = (min(changed, other), max(changed, other))
+      visit(pair_at(before, first, second), pair_at(after, first, second))
+    }
+  }
+}
+
+fn pair_at(setup: [Int], first: Size, second: Size) -> Pair {
+  Pair {
+    first: Choice { setting: first, option: setup[first] },
+    second: Choice { setting: second, option: setup[second] },
+  }
+}

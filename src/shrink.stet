@@ -1,8 +1,8 @@
 // Shortens a complete list of setups. It drops one, changes the others until they have the pairs
 // that were lost, and goes on until that fails. The list that it returns is the last complete one.
 import random
-import ./draft { Draft, each_changed_pair, each_pair_in }
-import ./pairs { Pair }
+import ./draft { Draft }
+import ./pairs { Pair, each_changed_pair, each_pair_in }
 import ./setups { Setup, is_forbidden, matches }
 import ./solver
 import ./team { Team }
@@ -31,7 +31,7 @@ pub fn shorten(team: Team, saved: [Setup], take draft: Draft, take rng: random.R
   var best = copy draft.setups
   fewest = fewest_possible(team, saved, best)
   patience = steps_per_pair * draft.new_pair_count()
-  var search = Search { weights: List.filled(draft.slot_count(), 1), draft, rng }
+  var search = Search { weights: List.filled(draft.tally.slot_count(), 1), draft, rng }
   while best.size > fewest and search.drop_one(team) and search.repair(team, patience) {
     search.draft.prune(team)
     best = copy search.draft.setups
@@ -61,7 +61,7 @@ fn Search.drop_one(edit self, team: Team) -> Bool {
   position = optional.min_by(at => @draft.sole_pairs(at)) else return false
   dropped = @draft.remove(position)
   each_pair_in(dropped, pair => {
-    if not @draft.has(pair) { @missing.push(pair) }
+    if not @draft.tally.has(pair) { @missing.push(pair) }
   })
 
   true
@@ -78,7 +78,7 @@ fn Search.repair(edit self, team: Team, patience: Int) -> Bool {
     change = @cheapest_change(team, pair, last_changed)
     last_changed = change?.position
     if change is some(chosen) { @apply(chosen) }
-    @weights[@draft.slot(pair.first, pair.second)] += 1
+    @weights[@draft.tally.slot(pair.first, pair.second)] += 1
   }
 
   @missing.is_empty()
@@ -124,19 +124,19 @@ fn can_test(team: Team, setup: [Int]) -> Bool {
 fn Search.cost_of(self, before: [Int], after: [Int]) -> Int {
   var cost = 0
   each_changed_pair(before, after, (lost, gained) => {
-    if @draft.count(lost.first, lost.second) == 1 { cost += @weight(lost) }
-    if not @draft.has(gained) { cost -= @weight(gained) }
+    if @draft.tally.count(lost.first, lost.second) == 1 { cost += @weight(lost) }
+    if not @draft.tally.has(gained) { cost -= @weight(gained) }
   })
 
   cost
 }
 
-fn Search.weight(self, pair: Pair) -> Int { @weights[@draft.slot(pair.first, pair.second)] }
+fn Search.weight(self, pair: Pair) -> Int { @weights[@draft.tally.slot(pair.first, pair.second)] }
 
 fn Search.apply(edit self, change: Change) {
   before = @draft.swap_in(change.position, change.setup)
-  @missing.retain(pair => not @draft.has(pair))
+  @missing.retain(pair => not @draft.tally.has(pair))
   each_changed_pair(before, change.setup, (lost, _) => {
-    if not @draft.has(lost) { @missing.push(lost) }
+    if not @draft.tally.has(lost) { @missing.push(lost) }
   })
 }
