@@ -2,17 +2,13 @@
 import random
 import ./draft { Draft }
 import ./pairs { Choice, all_pairs }
-import ./setups { Setup, is_testable, is_workable, matches, meets_all }
+import ./setups { Setup, is_met, is_testable, is_workable, matches, meets_all }
 import ./shrink
 import ./solver
 import ./team { Condition, Mistake, Requirement, Team }
 
 pub spec fn can_be_tested(team: Team, wanted: [Condition]) -> Bool {
   any setup: Setup { is_testable(team, setup) and meets_all(setup, wanted) }
-}
-
-pub spec fn is_met(setups: [Setup], required: Requirement) -> Bool {
-  any setup in setups { meets_all(setup, required.pattern) }
 }
 
 // It names the line of a required setup that isn't among those saved and really can't be tested,
@@ -41,11 +37,10 @@ pub fn choose_setups(team: Team, saved: [Setup]) -> List<Setup> {
   claim if fails mistake { is_true_refusal(team, saved, mistake) }
 
   var rng = random.new(1)  // The seed is fixed, so that a file always gives the same plan.
-  var draft = Draft.new(team.settings, saved)
-  unmet = team.required.filter(required => not saved.any(setup => matches(setup, required.pattern)))
+  var draft = Draft(team, saved)
 
   // A fuller requirement may meet a looser one too, so it goes first.
-  for required in unmet.sorted_by(each => -each.pattern.size) {
+  for required in draft.to_meet.sorted_by(each => -each.pattern.size) {
     if draft.setups.any(setup => matches(setup, required.pattern)) { continue }
     setup = useful_setup(team, draft, required.pattern, edit rng) else fail refusal(team, required)
     draft.add(setup)
@@ -58,9 +53,8 @@ pub fn choose_setups(team: Team, saved: [Setup]) -> List<Setup> {
     if useful_setup(team, draft, pair.pattern(), edit rng) is some(setup) { draft.add(setup) }
   }
 
-  rest = Team { ..team, required: unmet }
-  draft.prune(rest)
-  shrink.shorten(rest, saved, draft, rng)
+  draft.prune()
+  shrink.shorten(team, saved, draft, rng)
 }
 
 // Returns a testable setup with the wanted options and many new pairs, if there's any.

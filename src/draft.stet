@@ -1,18 +1,20 @@
-// A list of setups that's being worked on, with a count of how many of them have each pair. The
-// counts also include the saved setups, which aren't in the list, since they can't be changed.
-import ./setups { Setup, matches }
+// A list of new setups that's being worked on. The saved setups can't be changed, so they're never
+// in the list. A draft only knows which pairs they have, and which `require` lines they leave
+// unmet.
+import ./setups { Setup, matches, unmet_lines }
 import ./tally { Tally }
-import ./team { Setting, Team }
+import ./team { Requirement, Team }
 
 pub type Draft {
   pub readonly setups: List<Setup> = [],
-  pub readonly tally: Tally,
+  pub readonly tally: Tally,                // Of the saved setups and the new ones.
+  pub readonly to_meet: List<Requirement>,  // The lines that are left to the new ones.
   saved_pair_count: Int,
 }
 
-pub fn Draft.new(settings: [Setting], saved: [Setup]) -> Draft {
-  tally = Tally(settings, saved)
-  Draft { saved_pair_count: tally.pair_count(), tally }
+pub fn Draft.new(team: Team, saved: [Setup]) -> Draft {
+  tally = Tally(team.settings, saved)
+  Draft { to_meet: unmet_lines(team, saved), saved_pair_count: tally.pair_count(), tally }
 }
 
 // How many different pairs the setups have that no saved one does.
@@ -41,8 +43,8 @@ pub fn Draft.swap_in(edit self, position: Size, setup: Setup) -> Setup {
 pub fn Draft.sole_pairs(self, position: Size) -> Int { @tally.sole_pairs(@setups[position]) }
 
 // Whether the required setups would all still be there if this one were replaced, or removed.
-pub fn Draft.keeps_required(self, team: Team, position: Size, replacement: [Int]?) -> Bool {
-  for required in team.required {
+pub fn Draft.keeps_required(self, position: Size, replacement: [Int]?) -> Bool {
+  for required in @to_meet {
     if not matches(@setups[position], required.pattern) { continue }
     if replacement is some(setup) and matches(setup, required.pattern) { continue }
     if @setups.count(setup => matches(setup, required.pattern)) == 1 { return false }
@@ -51,14 +53,14 @@ pub fn Draft.keeps_required(self, team: Team, position: Size, replacement: [Int]
   true
 }
 
-pub fn Draft.is_spare(self, team: Team, position: Size) -> Bool {
-  @sole_pairs(position) == 0 and @keeps_required(team, position, none)
+fn Draft.is_spare(self, position: Size) -> Bool {
+  @sole_pairs(position) == 0 and @keeps_required(position, none)
 }
 
 // Removes setups until each one that's left is required or has a pair of its own. One pass is
-// enough, since removing a setup can't make another less needed. Those before `start` all stay.
-pub fn Draft.prune(edit self, team: Team, start: Size = 0) {
-  for position in reverse start..@setups.size {
-    if @is_spare(team, position) { _ = @remove(position) }
+// enough, since removing a setup can't make another less needed.
+pub fn Draft.prune(edit self) {
+  for position in reverse 0..@setups.size {
+    if @is_spare(position) { _ = @remove(position) }
   }
 }

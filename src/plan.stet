@@ -1,11 +1,12 @@
 // Makes the plan. The searches only propose one, and the rules' checks decide whether it's printed.
-import ./cover { can_be_tested, is_met, is_true_refusal }
+import ./cover { can_be_tested, is_true_refusal }
 import ./coverage { Entry, is_true_account }
 import ./drops { Drop, are_true_drops }
 import ./jobs { Job, setups_in }
 import ./round { usable_setups }
 import ./rules { goes_on_from, has_all_testable, heeds_limit, is_good, is_steady }
 import ./selection { Selection }
+import ./setups { is_met }
 import ./share
 import ./team { Team }
 

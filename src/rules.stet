@@ -2,12 +2,12 @@
 // that's named after it, and is proved to refuse just what breaks it.
 part consequences, round_rules
 
-import ./cover { can_be_tested, is_met }
+import ./cover { can_be_tested }
 import ./coverage { Entry, is_covered, is_true_account, is_untestable }
 import ./jobs { Job, can_run, check_in_order, is_in_order, setups_in }
 import ./pairs { Pair, has_pair, is_pair, pairs_of }
 import ./round { is_usable, usable_setups }
-import ./setups { Setup, is_testable, is_workable, matches, meets_all }
+import ./setups { Setup, is_met, is_testable, is_workable, matches, meets_all }
 import ./team { Condition, Team, is_below_limit, is_within_limit }
 
 pub spec fn is_good(team: Team, jobs: [Job]) -> Bool {

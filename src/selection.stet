@@ -1,7 +1,8 @@
 // Decides which setups a plan has, within the team's limit.
 import ./draft { Draft }
 import ./jobs { Job }
-import ./setups { Setup, matches }
+import ./setups { Setup, matches, unmet_lines }
+import ./tally { Tally }
 import ./team { Pattern, Team }
 
 // Each line doubles the work of finding the fewest setups that meet them all. README.md gives this.
@@ -20,27 +21,25 @@ fn Selection.size(self) -> Int { @kept.size + @new_setups.size }
 // number down.
 fn without_spares(team: Team, usable: [Job], new_setups: [Setup]) -> List<Job> {
   if usable.is_empty() { return [] }
-  var draft = draft_of(team, usable, new_setups)
-
-  // Removing a setup from the draft leaves those before it in their positions.
-  var kept = List<Job>()
+  var tally = Tally(team.settings, new_setups), left = copy usable
+  for job in usable { tally.add(job.setup) }
   for position, job in reverse usable {
-    if not job.is_done and draft.is_spare(team, position) {
-      _ = draft.remove(position)
-    } else {
-      kept.push(job)
-    }
+    if job.is_done or tally.sole_pairs(job.setup) > 0 { continue }
+    if meets_a_line_alone(team, job, left, new_setups) { continue }
+    tally.remove(job.setup)
+    left.remove(position)
   }
 
-  kept.reversed()
+  left
 }
 
-// The jobs' setups come first, in their order.
-fn draft_of(team: Team, jobs: [Job], new_setups: [Setup]) -> Draft {
-  var draft = Draft.new(team.settings, [])
-  for job in jobs { draft.add(job.setup) }
-  for setup in new_setups { draft.add(setup) }
-  draft
+// The job is one of the jobs.
+fn meets_a_line_alone(team: Team, job: Job, jobs: [Job], new_setups: [Setup]) -> Bool {
+  team.required.any(required => {
+    matches(job.setup, required.pattern)
+      and jobs.count(each => matches(each.setup, required.pattern)) == 1
+      and not new_setups.any(setup => matches(setup, required.pattern))
+  })
 }
 
 // Going by pairs alone, a cut may leave out a setup that meets several `require` lines, and then
@@ -59,7 +58,8 @@ table Strategy | may_pass_limit: Bool {
 pub fn select(team: Team, usable: [Job], wanted: [Setup]) -> Selection {
   saved_alone = Selection(team, usable, [])
   is_round_full = not team.has_room(saved_alone.size())
-  unmet = unmet_lines(team, usable)
+  saved = usable.map(job => job.setup)
+  unmet = unmet_lines(team, saved).map(required => required.pattern)
 
   // If a new setup could push its way into a full round, a plan would change once it was saved.
   if is_round_full and unmet.is_empty() { return saved_alone }
@@ -76,7 +76,7 @@ pub fn select(team: Team, usable: [Job], wanted: [Setup]) -> Selection {
       :most_room => swap_for_room(team, usable, wanted, unmet, meet_with_fewest(unmet, wanted))
     }
 
-    cut = cut_down(team, usable, rank(team, usable, wanted, favored), is_round_full)
+    cut = cut_down(team, usable, rank(team, saved, wanted, favored), is_round_full)
     if team.allows(cut.size()) { return cut }
     if strategy.may_pass_limit { too_long.push(cut) }
   }
@@ -107,37 +107,29 @@ fn cut_down(team: Team, usable: [Job], ranking: Ranking, is_round_full: Bool) ->
   selection
 }
 
-// The `require` lines that no saved job meets.
-fn unmet_lines(team: Team, usable: [Job]) -> List<Pattern> {
-  lines = team.required.map(required => required.pattern)
-  lines.filter(line => not usable.any(job => matches(job.setup, line)))
-}
-
 // The new setups, with the required ones first. Of the others, the last loses the fewest pairs, and
 // so does each earlier one once those after it have gone.
 data Ranking { setups: List<Setup>, required_count: Size }
 
 // The favored setups are some of the wanted ones, and only go once no other can.
-fn rank(team: Team, usable: [Job], wanted: [Setup], favored: [Setup] = []) -> Ranking {
+fn rank(team: Team, saved: [Setup], wanted: [Setup], favored: [Setup] = []) -> Ranking {
   others = wanted.filter(setup => not favored.has(setup))
-  var draft = draft_of(team, usable, favored + others), left_out = List<Setup>()
-  for start in [usable.size + favored.size, usable.size] {
-    while least_needed(team, draft, start) is some(position) {
-      left_out.push(draft.remove(position))
-    }
+  var draft = Draft(team, saved), left_out = List<Setup>()
+  for setup in favored + others { draft.add(setup) }
+  for start in [favored.size, 0] {
+    while least_needed(draft, start) is some(position) { left_out.push(draft.remove(position)) }
   }
 
-  required = draft.setups[usable.size..]
-  Ranking { setups: required + left_out.reversed(), required_count: required.size }
+  Ranking { required_count: draft.setups.size, setups: draft.setups + left_out.reversed() }
 }
 
 // The setups before `start` have to stay, and so does the only one that meets a `require` line.
-fn least_needed(team: Team, draft: Draft, start: Size) -> Size? {
+fn least_needed(draft: Draft, start: Size) -> Size? {
   var best: (Int, Size)? = none
   for position in start..draft.setups.size {
     lost = draft.sole_pairs(position)
     if best is some((fewest, _)) and fewest <= lost { continue }
-    if draft.keeps_required(team, position, none) { best = (lost, position) }
+    if draft.keeps_required(position, none) { best = (lost, position) }
   }
 
   best?.1

@@ -9,7 +9,7 @@ test "each setup that goes loses the fewest pairs of those that aren't required"
   usable = round.usable(team, model.random_round(team, seed))
   saved = usable.map(job => job.setup)
   var left = cover.choose_setups(team, saved)
-  Ranking { setups, required_count } = rank(team, usable, left)
+  Ranking { setups, required_count } = rank(team, saved, left)
   for gone in setups[required_count..].reversed() {
     most = pairs_without_one(team, saved, left).max()
     left.retain(setup => setup != gone)

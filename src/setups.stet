@@ -1,5 +1,5 @@
 // A setup, and what it means for one to be allowed or to run on a machine.
-import ./team { Condition, Team }
+import ./team { Condition, Requirement, Team }
 
 // The chosen option of each setting, in the settings' order.
 pub type Setup = List<Int>
@@ -33,6 +33,15 @@ pub fn is_forbidden(team: Team, setup: [Int]) -> Bool {
   claim result == any rule in team.forbidden { meets_all(setup, rule) }
 
   team.forbidden.any(rule => matches(setup, rule))
+}
+
+pub spec fn is_met(setups: [Setup], required: Requirement) -> Bool {
+  any setup in setups { meets_all(setup, required.pattern) }
+}
+
+// The `require` lines that none of the setups meets.
+pub fn unmet_lines(team: Team, setups: [Setup]) -> List<Requirement> {
+  team.required.filter(required => not setups.any(setup => matches(setup, required.pattern)))
 }
 
 // The sum of the times of the settings that differ.

@@ -32,8 +32,8 @@ pub fn shorten(team: Team, saved: [Setup], take draft: Draft, take rng: random.R
   fewest = fewest_possible(team, saved, best)
   patience = steps_per_pair * draft.new_pair_count()
   var search = Search { weights: List.filled(draft.tally.slot_count(), 1), draft, rng }
-  while best.size > fewest and search.drop_one(team) and search.repair(team, patience) {
-    search.draft.prune(team)
+  while best.size > fewest and search.drop_one() and search.repair(team, patience) {
+    search.draft.prune()
     best = copy search.draft.setups
   }
 
@@ -55,9 +55,9 @@ fn fewest_possible(team: Team, saved: [Setup], setups: [Setup]) -> Int {
 }
 
 // Returns false if every setup is required.
-fn Search.drop_one(edit self, team: Team) -> Bool {
+fn Search.drop_one(edit self) -> Bool {
   positions = List.filled_by(@draft.setups.size, at => at)
-  optional = positions.filter(at => @draft.keeps_required(team, at, none))
+  optional = positions.filter(at => @draft.keeps_required(at, none))
   position = optional.min_by(at => @draft.sole_pairs(at)) else return false
   dropped = @draft.remove(position)
   each_pair_in(dropped, pair => {
@@ -108,7 +108,7 @@ fn Search.cheapest_change(edit self, team: Team, pair: Pair, resting: Size?) -> 
 
     cost = @cost_of(@draft.setups[position], candidate)
     if best is some(known) and known.cost <= cost { continue }
-    if can_test(team, candidate) and @draft.keeps_required(team, position, candidate) {
+    if can_test(team, candidate) and @draft.keeps_required(position, candidate) {
       best = Change { position, setup: candidate, cost }
     }
   }
