@@ -29,6 +29,10 @@ pub fn read_team(text: Str) -> Team {
 
   // The settings are read first, so that a line can name one that's declared below it.
   lines = split_lines(text).sorted_by(line => line.keyword != :setting)
+
+  // `add_line` can see that a team already has a limit, but not that its testing time was given,
+  // since that has a default. So this is looked for here, and is reported before the loop's
+  // mistakes.
   if lines.filter(line => line.keyword == :testing).get(1) is some(second) {
     fail Mistake { line_number: second.number, message: "the testing time is given twice" }
   }
@@ -156,6 +160,7 @@ fn add_line(edit team: Team, line: Line) {
       if team.test_minutes == 0 { fail Problem { message: "testing takes at least 1 min" } }
     }
     :limit => {
+      // Unlike a second testing time, this is only reported if the lines before it are right.
       if team.limit is not none { fail Problem { message: "the limit is given twice" } }
       team.limit = read_limit(line.rest)
     }
@@ -220,11 +225,7 @@ fn add_machine(edit team: Team, text: Str) {
   claim if fails { team.machines == old team.machines }
 
   (heading, conditions) = text.cut(':')
-  (written_tester, some(written_name)) = heading.cut('/')
-    else fail Problem { message: "expected a tester and a machine, as in \"machine Ann / Laptop\"" }
-
-  tester_name = read_name(written_tester, "a tester")
-  name = read_name(written_name, "a machine")
+  (tester_name, name) = read_tester_and_machine(heading, example: "machine Ann / Laptop")
   runs: Pattern = if conditions is some(listed) { read_pattern(team.settings, listed) } else { [] }
 
   tester = find_name(team.testers, tester_name) else team.testers.size
@@ -234,6 +235,14 @@ fn add_machine(edit team: Team, text: Str) {
   }
 
   team.machines.push(Machine { tester, name, runs })
+}
+
+// Reads the two names in "Ann / Laptop". The example is for the message if there's no slash.
+fn read_tester_and_machine(text: Str, example: Str) -> (Text, Text) {
+  (tester, some(machine)) = text.cut('/')
+    else fail Problem { message: "expected a tester and a machine, as in \"{example}\"" }
+
+  (read_name(tester, "a tester"), read_name(machine, "a machine"))
 }
 
 fn read_requirement(settings: [Setting], line: Line) -> Requirement {
@@ -341,12 +350,17 @@ fn read_limit(text: Str) -> big.Integer {
   claim if succeeds { is_limit_of(text, result) }
 
   if unicode.words(text) is [digits, "setups" | "setup"]
-      and big.Nat.parse_decimal(digits, digits.size) is some(number)
-      and not number.is_zero() {
-    return number.to_integer()
+      and positive_number(digits) is some(number) {
+    return number
   }
 
   fail Problem { message: "expected a whole number from 1 up, as in \"20 setups\", not \"{text}\"" }
+}
+
+// A whole number from 1 up, of any size.
+fn positive_number(digits: Str) -> big.Integer? {
+  number = try big.Nat.parse_decimal(digits, digits.size)
+  if number.is_zero() { none } else { number.to_integer() }
 }
 
 // `kind` says what the name is of, for messages.

@@ -151,6 +151,13 @@ test "says what's wrong with a limit" {
   expect mistake_on_line_3("limit 3 setups\nlimit 3 setups") == "4: the limit is given twice"
 }
 
+test "a second testing time is reported before an earlier mistake, and a second limit after it" {
+  wrong = each("forbid Zoom = 200%", "setting Zoom")
+  expect mistake_on_line_3("{wrong}\ntesting 5 min\ntesting 6 min")
+    == "5: the testing time is given twice"
+  expect mistake_on_line_3("{wrong}\nlimit 3 setups\nlimit 4 setups") == mistake_on_line_3(wrong)
+}
+
 test "says what's wrong with a condition" {
   expect mistake_on_line_3("forbid") == "3: expected \"SETTING = OPTION\", not \"\""
   expect mistake_on_line_3("forbid Sistem = Linux") == "3: there's no setting called \"Sistem\""

@@ -49,22 +49,15 @@ fn read_job(team: Team, line: Line) -> Job {
 }
 
 fn read_number(digits: Str) -> Number {
-  if big.Nat.parse_decimal(digits, digits.size) is some(number) and not number.is_zero() {
-    return number.to_integer()
-  }
-
-  fail Problem { message: "expected a setup's number, from 1 up, not \"{digits}\"" }
+  positive_number(digits)
+    else fail Problem { message: "expected a setup's number, from 1 up, not \"{digits}\"" }
 }
 
 // Reads "Ann / Laptop". Neither of them has to be listed.
 fn read_place(team: Team, text: Str) -> Place {
   claim if succeeds { is_place_of(team, text, result) }
 
-  (written_tester, some(written_name)) = text.cut('/')
-    else fail Problem { message: "expected a tester and a machine, as in \"1 Ann / Laptop\"" }
-
-  tester_name = read_name(written_tester, "a tester")
-  name = read_name(written_name, "a machine")
+  (tester_name, name) = read_tester_and_machine(text, example: "1 Ann / Laptop")
   tester = find_name(team.testers, tester_name) else return :gone(tester_name, name)
   machine = team.machines.find_where(
     each => each.tester == tester and is_same_name(each.name, name)
