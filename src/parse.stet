@@ -3,6 +3,7 @@ part meaning, saved
 
 import big
 import unicode
+import ./comments { first_word, without_comment, without_last_comma }
 import ./jobs { Job, Number, Place, by_number, is_in_order }
 import ./setups { Setup, meets }
 import ./team {
@@ -126,20 +127,6 @@ fn split_lines(text: Str) -> List<Line> {
 }
 
 fn is_line_break(c: Char) -> Bool { c is '\n'..='\r' | '\u{85}' | '\u{2028}' | '\u{2029}' }
-
-// Inside a line, a comment's # has to stand alone, since Windows has a theme "High Contrast #1".
-fn without_comment(line: Str) -> Str {
-  if unicode.trim(line).starts_with("#") { return "" }
-  var is_after_space = false
-  for (at, c) in unicode.char_indices(line) {
-    if c == '#' and is_after_space and first_word(line[at..]) == "#" { return line[..at] }
-    is_after_space = c.is_space()
-  }
-
-  line
-}
-
-fn first_word(text: Str) -> Str { unicode.split_prefix_where(text, c => not c.is_space()).0 }
 
 fn add_line(edit team: Team, line: Line) {
   claim if succeeds { has_line(team, line) }

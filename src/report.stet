@@ -1,6 +1,7 @@
 // Prints a plan as plain text. There are no drawn boxes, and each row of a table makes sense by
 // itself, so that it reads well with a screen reader.
 import unicode
+import ./comments { joined, with_last_comma }
 import ./coverage { Entry, Status, Totals, is_right }
 import ./jobs { Job, has_machines, setups_in }
 import ./pairs { has_pair }
@@ -31,18 +32,9 @@ fn saved_line(team: Team, job: Job) -> Text {
     joined(team.settings[at].name, "=", team.settings[at].options[job.setup[at]])
   })
 
-  var line = "{keyword} {job.number} {joined(tester, "/", machine)}: {options.join(", ")}"
-
-  // Without the comma, the end of the last option would be read as a comment.
-  if line.ends_with(" #") { line.add(",") }
+  listed = with_last_comma(options.join(", "))
+  line = "{keyword} {job.number} {joined(tester, "/", machine)}: {listed}"
   if job.comment.is_empty() { line } else { "{line}  {job.comment}" }
-}
-
-// The sign has a space on each side, unless that would make a name's # start a comment.
-fn joined(left: Str, sign: Str, right: Str) -> Text {
-  before = if left == "#" or left.ends_with(" #") { "" } else { " " }
-  after = if right.starts_with("# ") { "" } else { " " }
-  "{left}{before}{sign}{after}{right}"
 }
 
 fn summary(team: Team, plan: Plan) -> Text {

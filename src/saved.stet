@@ -66,12 +66,6 @@ fn read_place(team: Team, text: Str) -> Place {
   :listed(machine)
 }
 
-// A lone # at the end of a line would be a comment, so an option that ends in one needs a comma.
-fn without_last_comma(listed: Str) -> Str {
-  rest = listed.trim_suffix(",")
-  if tidy_name(rest).ends_with(" #") { rest } else { listed }
-}
-
 fn read_setup(settings: [Setting], text: Str) -> Setup {
   claim if succeeds { is_setup_of(settings, text, result) }
 
