@@ -18,7 +18,7 @@ data Options {
 
 Options is cli.Cli { file as "FILE", tester as "--tester NAME" }
 
-type Wanted = whole_plan | worksheet(tester: Str) | saved_lines
+internal type Wanted = whole_plan | worksheet(tester: Str) | saved_lines
 
 fn Options.wanted(self) -> Wanted {
   if @tester is some(name) { :worksheet(name) } else if @save { :saved_lines } else { :whole_plan }
@@ -31,10 +31,10 @@ const lost_output: u8 = 3
 data UnknownTester { message: Text }
 
 // The warnings are lines for standard error.
-data Output { text: Text, warnings: List<Text> = [] }
+internal data Output { text: Text, warnings: List<Text> = [] }
 
 // This can't reach a clock or a fresh random seed, so the same file always gives the same plan.
-fn output_for(input: [u8], wanted: Wanted) -> Output uses nothing {
+internal fn output_for(input: [u8], wanted: Wanted) -> Output uses nothing {
   text = input.utf8() else fail Mistake { line_number: none, message: "the file isn't UTF-8 text" }
   team = parse.read_team(text)
   saved = parse.read_saved(team, text)
