@@ -1,4 +1,5 @@
-// These tests run the real main on a simulated machine.
+// Tests the command line and the exit codes, by running the real main on a simulated machine.
+// Rounds, limits and saving are in main_*.tests, and README.md's examples in readme.tests.
 import random
 import server/scenarios { CommandResult, run_command, start_command }
 import ./drawn_file
@@ -68,147 +69,6 @@ test "prints the plan for a file or standard input" with scenarios {
   })
 }
 
-test "--tester prints one worksheet" with scenarios {
-  with_tool(() => {
-    expect run_command("team.txt --tester ann") == CommandResult { stdout: small_worksheet }
-    expect run_command("team.txt --tester Bo") == CommandResult {
-      exit_code: 2,
-      stderr: "combos: there's no tester called \"Bo\", only Ann\n",
-    }
-  })
-}
-
-test "--tester takes a name that's copied from the file, whatever its spacing" {
-  name = each("Ann  Lee", "Ann\u{a0}Lee")
-  expect text_for(small_team.replace("Ann", name), :worksheet(name))
-    == small_worksheet.replace("Ann", "Ann Lee")
-}
-
-test "worksheets that are printed one at a time are those of the whole plan" (seed: Int) {
-  drawn_file.File { text, team, .. } = drawn_file.write(model.demanding_team(seed), seed)
-
-  // A tester may give their name in any way that the file could.
-  var rng = random.stream(seed, 5)
-  sheets =
-    team.testers.map(name => text_for(text, :worksheet(drawn_file.respelled(name, edit rng))))
-  expect text_for(text, :whole_plan).contains("\n\n{sheets.join("\n")}\n# Coverage\n")
-}
-
-const example: [u8] = embed "../examples/team.txt"
-
-test "the example gives the plan that README.md says" {
-  expect text_for(example, :whole_plan).contains("\n17 setups for 128 pairs of options:\n")
-}
-
-test "a mistake in the file exits with 1, and prints no plan" with scenarios {
-  with_tool(() => {
-    expect run_command("-", input: "{small_team}\nforbid Zoom = 200%") == CommandResult {
-      exit_code: 1,
-      stderr: "combos: line 6: there's no setting called \"Zoom\"\n",
-    }
-
-    expect run_command("-", input: "{small_team}\nrequire System = macOS") == CommandResult {
-      exit_code: 1,
-      stderr: "combos: line 6: no tester's machine can run this required setup\n",
-    }
-
-    expect run_command("-", input: [0xff])
-      == CommandResult { exit_code: 1, stderr: "combos: the file isn't UTF-8 text\n" }
-  })
-}
-
-test "a file is refused just when a required setup can't be tested, and says why" (seed: Int) {
-  drawn_file.File { text, team, .. } = drawn_file.write(model.hopeful_team(seed), seed)
-  (workable, testable) = (model.all_workable(team), model.all_testable(team))
-  var true_refusals = List<Mistake>()
-  for required in team.required {
-    if testable.any(setup => model.fits(setup, required.pattern)) { continue }
-    message = if workable.any(setup => model.fits(setup, required.pattern)) {
-      "no tester's machine can run this required setup"
-    } else {
-      "this required setup can't avoid the forbidden combinations"
-    }
-
-    true_refusals.push(Mistake { line_number: required.line_number, message })
-  }
-
-  _ = text_for(text, :whole_plan) catch Mistake(mistake) {
-    expect true_refusals.has(mistake)
-    return
-  }
-
-  expect true_refusals == []
-}
-
-test "a missing file or a wrong command line exits with 2" with scenarios {
-  with_tool(() => {
-    expect run_command("x")
-      == CommandResult { exit_code: 2, stderr: "combos: \"x\": no such file or folder\n" }
-    expect run_command("").exit_code == 2
-    expect run_command("--help").stdout.contains("usage")
-  })
-}
-
-test "a reader that goes away ends the tool with 141" with scenarios {
-  with_tool(() => {
-    process = start_command("team.txt")
-    process.close_output()
-    expect process.wait_for_exit(1m) == 141
-  })
-}
-
-test "a damaged file gives a plan or a message, and never a crash" (position: u16, new_byte: u8?) {
-  top = "testing 5 min # a comment\nlimit 12 setups"
-  round = "done 1 Bo / Mac: System = macOS, Reader = Narrator\nplanned 2 Ann / PC: Reader = NVDA, System = Windows"
-  var input = copy "{top}\n{small_team} | macOS, Reader != NVDA\n{round}".bytes
-  index = Int(position) % input.size
-  if new_byte is some(byte) { input[index] = byte } else { input.truncate(index) }
-  output = text_for(input, :whole_plan) catch Mistake(_) { return }
-  expect output.starts_with("# Summary")
-}
-
-const readme: [u8] = embed "../README.md"
-
-fn readme_examples(heading: Str) -> List<Text> {
-  sections = (readme.utf8() else panic("not UTF-8")).split_text("\n## ").list()
-  section = sections.first_where(text => text.starts_with(heading)) else panic("no such heading")
-  blocks = section.split_text("\n\n").filter(block => block.starts_with("    "))
-  blocks.map(block => "{block.replace("    ", "")}\n")
-}
-
-test "a limit cuts the example as README.md says" {
-  [total] = readme_examples("Limiting the number of setups") else panic("it has one example")
-  expect text_for(concat([example, "limit 12 setups"]), :whole_plan).contains("\n  {total}")
-}
-
-test "a round goes as README.md says" {
-  [team, first, progress, second] =
-    readme_examples("Keeping a round going") else panic("the walk has four examples")
-
-  expect text_for(team, :saved_lines) == first
-  marked = team + first.replace("planned 1", "done 1")
-  expect text_for(marked, :whole_plan).contains(progress)
-  expect text_for(marked.replace("100%, 200%", "100%, 200%, 400%"), :saved_lines) == second
-}
-
-test "a required setup that two rules together exclude exits with 1" with scenarios {
-  input = """
-    setting System: Windows, macOS
-    setting Reader: JAWS, VoiceOver
-    setting Browser: Chrome, Safari
-    forbid Reader = JAWS, System != Windows
-    forbid Browser = Safari, System != macOS
-    require Reader = JAWS, Browser = Safari
-    machine Ann / PC
-
-    """
-
-  stderr = "combos: line 6: this required setup can't avoid the forbidden combinations\n"
-  with_tool(() => {
-    expect run_command("-", input: input) == CommandResult { exit_code: 1, stderr }
-  })
-}
-
 test "the plan has no setups if they're all forbidden" with scenarios {
   input = """
     setting System: Windows, macOS
@@ -250,6 +110,49 @@ test "the plan has no setups if they're all forbidden" with scenarios {
   })
 }
 
+test "--tester prints one worksheet" with scenarios {
+  with_tool(() => {
+    expect run_command("team.txt --tester ann") == CommandResult { stdout: small_worksheet }
+    expect run_command("team.txt --tester Bo") == CommandResult {
+      exit_code: 2,
+      stderr: "combos: there's no tester called \"Bo\", only Ann\n",
+    }
+  })
+}
+
+test "--tester takes a name that's copied from the file, whatever its spacing" {
+  name = each("Ann  Lee", "Ann\u{a0}Lee")
+  expect text_for(small_team.replace("Ann", name), :worksheet(name))
+    == small_worksheet.replace("Ann", "Ann Lee")
+}
+
+test "worksheets that are printed one at a time are those of the whole plan" (seed: Int) {
+  drawn_file.File { text, team, .. } = drawn_file.write(model.demanding_team(seed), seed)
+
+  // A tester may give their name in any way that the file could.
+  var rng = random.stream(seed, 5)
+  sheets =
+    team.testers.map(name => text_for(text, :worksheet(drawn_file.respelled(name, edit rng))))
+  expect text_for(text, :whole_plan).contains("\n\n{sheets.join("\n")}\n# Coverage\n")
+}
+
+test "a mistake in the file exits with 1, and prints no plan" with scenarios {
+  with_tool(() => {
+    expect run_command("-", input: "{small_team}\nforbid Zoom = 200%") == CommandResult {
+      exit_code: 1,
+      stderr: "combos: line 6: there's no setting called \"Zoom\"\n",
+    }
+
+    expect run_command("-", input: "{small_team}\nrequire System = macOS") == CommandResult {
+      exit_code: 1,
+      stderr: "combos: line 6: no tester's machine can run this required setup\n",
+    }
+
+    expect run_command("-", input: [0xff])
+      == CommandResult { exit_code: 1, stderr: "combos: the file isn't UTF-8 text\n" }
+  })
+}
+
 test "of several mistakes, a rule's comes before a later limit's or a saved line's" with scenarios {
   input = """
     done 1 Ann / PC: System = Vista, Zoom = 100%
@@ -265,5 +168,73 @@ test "of several mistakes, a rule's comes before a later limit's or a saved line
   stderr = "combos: line 3: \"Zoom\" has no option \"900%\", only 100%, 200%\n"
   with_tool(() => {
     expect run_command("-", input: input) == CommandResult { exit_code: 1, stderr }
+  })
+}
+
+test "a required setup that two rules together exclude exits with 1" with scenarios {
+  input = """
+    setting System: Windows, macOS
+    setting Reader: JAWS, VoiceOver
+    setting Browser: Chrome, Safari
+    forbid Reader = JAWS, System != Windows
+    forbid Browser = Safari, System != macOS
+    require Reader = JAWS, Browser = Safari
+    machine Ann / PC
+
+    """
+
+  stderr = "combos: line 6: this required setup can't avoid the forbidden combinations\n"
+  with_tool(() => {
+    expect run_command("-", input: input) == CommandResult { exit_code: 1, stderr }
+  })
+}
+
+test "a file is refused just when a required setup can't be tested, and says why" (seed: Int) {
+  drawn_file.File { text, team, .. } = drawn_file.write(model.hopeful_team(seed), seed)
+  (workable, testable) = (model.all_workable(team), model.all_testable(team))
+  var true_refusals = List<Mistake>()
+  for required in team.required {
+    if testable.any(setup => model.fits(setup, required.pattern)) { continue }
+    message = if workable.any(setup => model.fits(setup, required.pattern)) {
+      "no tester's machine can run this required setup"
+    } else {
+      "this required setup can't avoid the forbidden combinations"
+    }
+
+    true_refusals.push(Mistake { line_number: required.line_number, message })
+  }
+
+  _ = text_for(text, :whole_plan) catch Mistake(mistake) {
+    expect true_refusals.has(mistake)
+    return
+  }
+
+  expect true_refusals == []
+}
+
+test "a damaged file gives a plan or a message, and never a crash" (position: u16, new_byte: u8?) {
+  top = "testing 5 min # a comment\nlimit 12 setups"
+  round = "done 1 Bo / Mac: System = macOS, Reader = Narrator\nplanned 2 Ann / PC: Reader = NVDA, System = Windows"
+  var input = copy "{top}\n{small_team} | macOS, Reader != NVDA\n{round}".bytes
+  index = Int(position) % input.size
+  if new_byte is some(byte) { input[index] = byte } else { input.truncate(index) }
+  output = text_for(input, :whole_plan) catch Mistake(_) { return }
+  expect output.starts_with("# Summary")
+}
+
+test "a missing file or a wrong command line exits with 2" with scenarios {
+  with_tool(() => {
+    expect run_command("x")
+      == CommandResult { exit_code: 2, stderr: "combos: \"x\": no such file or folder\n" }
+    expect run_command("").exit_code == 2
+    expect run_command("--help").stdout.contains("usage")
+  })
+}
+
+test "a reader that goes away ends the tool with 141" with scenarios {
+  with_tool(() => {
+    process = start_command("team.txt")
+    process.close_output()
+    expect process.wait_for_exit(1m) == 141
   })
 }
