@@ -108,6 +108,14 @@ test "a required setup fits a full round if it makes a planned one spare" {
     == Selection { kept: saved[1..], new_setups: [[1, 1, 1]] }
 }
 
+test "a required setup isn't chosen for its room if the plan would still pass its limit" {
+  saved = [planned(1, 0, [1, 0, 0]), planned(3, 0, [1, 1, 0]), done(5, 0, [0, 0, 0])]
+  expect selected(one_tester("require C = 1\nlimit 3 setups"), saved)
+    == Selection { kept: saved[1..], new_setups: [[1, 0, 1]] }
+  expect selected(one_tester("require C = 1\nlimit 2 setups"), saved)
+    == Selection { kept: saved, new_setups: [[0, 1, 1]] }
+}
+
 test "spare planned setups go in the usual order, though another would fit a required setup" {
   team = parse.read_team("""
     setting A: 0, 1
