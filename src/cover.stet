@@ -1,4 +1,5 @@
 // Chooses setups that have all that's required, and every pair that some machine can run.
+// The saved setups here are the usable ones. Which of them are spare is decided afterward.
 import random
 import ./draft { Draft }
 import ./pairs { Choice, all_pairs }

@@ -33,7 +33,7 @@ fn without_spares(team: Team, usable: [Job], new_setups: [Setup]) -> List<Job> {
   left
 }
 
-// The job is one of the jobs.
+// Whether this job, which is among the jobs, meets a `require` line that nothing else does.
 fn meets_a_line_alone(team: Team, job: Job, jobs: [Job], new_setups: [Setup]) -> Bool {
   team.required.any(required => {
     matches(job.setup, required.pattern)
