@@ -1,20 +1,117 @@
 # combos
 
-Picks a small set of desktop setups that covers every workable pair of options, and shares them
-among accessibility testers with little reconfiguring. It prints a summary, the setups, a worksheet
-for each tester and a table of where each pair is covered, all as plain text.
+An accessibility team can't test every mix of operating system, screen reader, browser, zoom level
+and contrast theme. This command picks a short list of desktop setups in which every workable pair
+of options occurs somewhere, and shares them among the testers so that they spend little time
+reconfiguring. You give it a file that lists your options, the combinations that can't exist and
+each tester's machines. It prints a plan in plain text, with a worksheet for each tester.
 
-Build it with `stet build`, which writes tmp/main. Then:
+## A first plan
+
+Put these lines in a file called team.txt, in this folder. The times say how long it takes to change
+each setting.
+
+```
+setting System (60 min): Windows, macOS
+setting Screen reader (15 min): NVDA, VoiceOver
+setting Zoom (2 min): 100%, 200%
+forbid Screen reader = NVDA, System = macOS
+forbid Screen reader = VoiceOver, System = Windows
+machine Ann / PC: System = Windows
+machine Bo / Mac: System = macOS
+```
+
+Build the program with `stet build`, which writes tmp/main. Then run it:
+
+```
+tmp/main team.txt
+```
+
+It prints a summary, the setups, the worksheets and a table of where each pair is covered:
+
+```
+# Summary
+
+4 setups for 12 pairs of options:
+  10 covered
+  2 impossible, because of the forbidden combinations
+  0 left uncovered, because no tester's machine can run them
+
+# Setups
+
+Setup  Tester  Machine  System   Screen reader  Zoom
+1      Ann     PC       Windows  NVDA           100%
+2      Ann     PC       Windows  NVDA           200%
+3      Bo      Mac      macOS    VoiceOver      100%
+4      Bo      Mac      macOS    VoiceOver      200%
+
+# Worksheet for Ann
+
+2 setups: about 1 h of testing and 2 min of reconfiguring.
+
+[ ] Setup 1 on PC
+    System         Windows
+    Screen reader  NVDA
+    Zoom           100%
+    Notes:
+
+[ ] Setup 2 on PC, after 2 min of changes
+    System         Windows
+    Screen reader  NVDA
+    Zoom           200%     (change from 100%)
+    Notes:
+
+# Worksheet for Bo
+
+2 setups: about 1 h of testing and 2 min of reconfiguring.
+
+[ ] Setup 3 on Mac
+    System         macOS
+    Screen reader  VoiceOver
+    Zoom           100%
+    Notes:
+
+[ ] Setup 4 on Mac, after 2 min of changes
+    System         macOS
+    Screen reader  VoiceOver
+    Zoom           200%       (change from 100%)
+    Notes:
+
+# Coverage
+
+System   Screen reader  Where
+Windows  NVDA           setups 1, 2
+Windows  VoiceOver      impossible
+macOS    NVDA           impossible
+macOS    VoiceOver      setups 3, 4
+
+System   Zoom  Where
+Windows  100%  setup 1
+Windows  200%  setup 2
+macOS    100%  setup 3
+macOS    200%  setup 4
+
+Screen reader  Zoom  Where
+NVDA           100%  setup 1
+NVDA           200%  setup 2
+VoiceOver      100%  setup 3
+VoiceOver      200%  setup 4
+```
+
+A more realistic team is in examples/team.txt. You can print all of its plan, or a part:
 
     tmp/main examples/team.txt               # the whole plan: 17 setups for 128 pairs
     tmp/main examples/team.txt --tester Bo   # just Bo's worksheet
     tmp/main examples/team.txt --save        # just the lines that make the file remember the plan
 
-Give `-` to read standard input. It exits with 0 if it printed a plan, even one that leaves pairs
-uncovered, with 1 for a mistake in the file, 2 for a wrong command line or a file that can't be
-read, and 3 if the plan couldn't be written. A closed pipe, as with `| head`, ends it with 141.
+To read standard input, give `-` in place of the file. The program exits with 0 if it printed a
+plan, even one that leaves pairs uncovered. It exits with 1 for a mistake in the file, with 2 for a
+wrong command line or a file that can't be read, and with 3 if the plan couldn't be written. A
+closed pipe, as with `| head`, ends it with 141.
 
 ## The team's file
+
+Each line starts with a keyword. This file uses most of them:
 
     setting System (60 min): Windows, macOS
     setting Screen reader (15 min): NVDA, JAWS, VoiceOver
@@ -43,7 +140,12 @@ read, and 3 if the plan couldn't be written. A closed pipe, as with `| head`, en
 
 In a condition, `|` means "or", and `!=` means "none of these". `require`, `done` and `planned` take
 neither. Lines can come in any order, and case doesn't matter in names. A comment is a line that
-starts with `#`, or whatever follows a `#` that has a space on each side.
+starts with `#`, or whatever follows a `#` that has a space on each side. So
+`High Contrast #1` can be a name.
+
+**A name like `Lab PC # 2` loses the rest of its line,** with no warning, since its `#` starts a
+comment. `machine Ann / Lab PC # 2: Zoom = 100%` gives Ann a machine called `Lab PC` that can run
+anything. Write `Lab PC #2` instead.
 
 ## Reading the plan
 
@@ -54,10 +156,12 @@ A pair is two options of different settings. Each one is:
 - **left uncovered**, if it's workable, but no done setup has it and no machine can run it, like
   VoiceOver with Chrome above, or if a limit leaves no room for it.
 
+One setup may meet several `require` lines. The first setup that meets each line is marked
+`(required)`.
+
 The list is short and the order is quick, but neither is sure to be the best possible. A file like
-the example takes well under a second, and 6 to 30 settings of 10 options take a few seconds. With
-thousands of rules that can be half a minute, and hundreds that interlock like a logic puzzle can
-take minutes or more.
+examples/team.txt takes well under a second, and 6 to 30 settings of 10 options take a few seconds.
+Over a thousand rules, or hundreds that interlock like a logic puzzle, can take minutes or more.
 
 ## Keeping a round going
 
@@ -94,8 +198,8 @@ the plan gains two new ones for 400%.
 
 A done setup covers its pairs and meets `require` lines, even if its tester or machine is no longer
 listed. A planned one keeps its number, machine and options. If a setup stays, `--save` keeps the
-comment at the end of its line. New ones are numbered from one above the file's highest number. A
-saved setup is only dropped for the first of these reasons that applies:
+comment at the end of its line. New ones are numbered in worksheet order, from one above the file's
+highest number. A saved setup is only dropped for the first of these reasons that applies:
 1. **it's forbidden,** whether it's done or planned;
 2. **its machine can't run it,** or is gone, if it's planned; or
 3. **it adds nothing** to the other setups, if it's planned.
@@ -106,6 +210,12 @@ lines. `--save` can't be used with `--tester`. If the file doesn't end with a li
 prints one first, so that `--save >> team.txt` is safe for a first save. If you add a setting, or
 remove or rename an option, bring the saved lines up to date too, or they're mistakes.
 
+**A worksheet can hide a reinstall.** A machine doesn't start from a done setup that's dropped, or
+whose line misspells the machine. Say that Ann did setup 1 on Windows and then setup 2 on macOS, on
+one machine, and a new `forbid` line drops setup 2. Her worksheet then starts from Windows, though
+the machine still has macOS. A misspelled machine is taken for one that's no longer listed, so it
+isn't reported as a mistake.
+
 ## Limiting the number of setups
 
 If the plan would pass the file's limit, new setups are left out one at a time, each time one that
@@ -114,34 +224,40 @@ loses the fewest pairs. A pair that no setup then has, though a machine could ru
 
     16 left uncovered: 14 because of the limit, and 2 because no tester's machine can run them
 
-- **Required setups always stay,** even if that takes the plan past its limit. If the saved setups
-  leave up to 12 `require` lines unmet, the plan fits whenever some of the uncut plan's new setups
-  would meet them all in the room that's left. With more lines, a quicker search may miss such a
-  choice. Setups aren't merged to fit. Room that's made by dropping spare planned setups is nearly
-  always found too, but isn't sure to be.
-- **Done and planned setups count,** and dropped ones don't. If those that would stay with no new
-  ones meet every `require` line, and fill the limit or pass it, they're the whole plan, even if the
-  plan with no limit would fit. To cut a saved round, delete `planned` lines.
-- **Otherwise, a plan that already fits doesn't change.**
-- **A cut only leaves out new setups,** and never trades setups for others to win pairs back. As
-  without a limit, a planned setup is dropped if it adds nothing to the setups that stay.
+Required setups always stay, even if that takes the plan past its limit, and setups are never merged
+to fit. Before it passes the limit, the program looks among the uncut plan's new setups for a few
+that meet all the `require` lines together. If the saved setups leave up to 12 lines unmet, it finds
+the fewest. It can still miss a way to fit if there are more lines than that, or if the room would
+have to come from dropping planned setups that add nothing.
+
+Done and planned setups count toward the limit, and dropped ones don't. If those that would stay
+with no new ones meet every `require` line, and fill the limit or pass it, they're the whole plan.
+Otherwise, a limit doesn't change a plan that already fits. It never trades saved setups for others,
+so to shorten a saved round, delete some of its `planned` lines. A planned setup is still dropped if
+it adds nothing to the setups that stay, so a cut plan can now and then drop different ones from the
+uncut plan.
 
 Whenever a plan has more setups than its limit, the totals are followed by a line such as
 `The plan passes its limit of 2 setups.` `--save` prints it on standard error, before any "Dropped"
 lines. The exit code is still 0.
 
-## How sure it is
+## What is proved and what is only tested
 
-**Proved,** for every run that finishes:
+You can rely on a plan to have no forbidden combination, to include every required setup and to
+account truly for every pair. The first two are checked on every run, and the third is proved. It's
+only tested that the list is short, that the work is shared well and that the plan is put into the
+right words. `stet prove --thorough` runs the proofs, and `stet test --thorough --scripts` runs the
+tests.
+
+### Proved
+
+These hold for every run that finishes.
 - **Reading.** Only blank lines and comments are skipped. Each `setting`, `forbid`, `require`,
   `machine` and `limit` line becomes part of the team, none is made up, and no tester is listed
   twice. A setting has just its listed options, and a limit is its written number, from 1 up. A
   condition has just the options that are listed after `=`, or just the others after `!=`. Each
   `done` or `planned` line becomes a saved setup with its number, machine, options and comment, none
-  is made up, and no two share a number. Telling where a comment starts and which keyword a line
-  has, reading times, deciding whether two spellings are one name, and refusing unusual line breaks
-  and repeated settings, options or limits, or `|` and `!=` where they aren't allowed, are only
-  tested, as is that a good file is accepted.
+  is made up, and no two share a number.
 - **Refusing.** Once it's read, a file is refused only for a `require` line that no allowed setup on
   any machine can meet, and no allowed done setup does. The message has that line's number and the
   true reason.
@@ -158,12 +274,14 @@ lines. The exit code is still 0.
   an option is picked for a "No setup has" line just if no setup has it. A pair counts as tested
   just if a done setup has it. There's a line about passing the limit just if the plan does.
 
-Those proofs stop at the numbers and lists that are to be printed. Turning them into text, including
-the "change from" notes and the lines that `--save` prints, is only tested. So is handing each
-stage's result to the next.
+The compiler also checks that making and printing the plan can't use a clock, a fresh random seed or
+anything else outside the file. So one build always gives the same plan for the same file.
 
-**Checked on every run,** by code that's proved to refuse just these faults. If a check failed, the
-program would stop and print no plan.
+### Checked on every run
+
+The search for a plan isn't proved. Its answer is checked against the rules below, by code that's
+proved to refuse just the plans that break one. If a check failed, the program would stop and print
+no plan. The rules and their checks are in src/rules.stet and src/round_rules.stet.
 - No setup has a forbidden combination, and each that isn't done is on a machine that can run it.
 - Every required setup is included.
 - Each setup that isn't done is the only one that has some pair, or the only one that meets some
@@ -178,21 +296,28 @@ program would stop and print no plan.
 
 It's proved to follow from those checks that each saved setup is either kept or listed as dropped,
 with its true reason. It also follows that saving a plan, and marking any of it done, changes none
-of its setups. It's only tested that the lines that `--save` prints read back as the same setups.
+of its setups.
 
-The checks don't show that a plan had to pass its limit: fewer setups might meet the same `require`
-lines. And "it adds nothing" is true of the plan that's printed, so where planned setups overlap, a
-cut can now and then drop different ones from the uncut plan.
+### Only tested
 
-**Checked by the compiler:** making and printing the plan can't use a clock, a fresh random seed or
-anything else outside the file. So one build always gives the same plan for it.
+- **Reading.** Tests cover where a comment starts, which keyword a line has, how times are read and
+  whether two spellings are one name. They show that a good file is accepted. They also show that
+  the program refuses unusual line breaks, repeated settings, options or limits, and `|` or `!=`
+  where they aren't allowed.
+- **Searching.** Tests show that the search passes the checks above, that the list is short and that
+  the sharing is good. They cover which spare planned setup goes first, and that new numbers follow
+  on in worksheet order.
+- **Limits.** The checks don't show that a plan had to pass its limit, so it's only tested that
+  required setups fit when they can. Tests also show that a limit doesn't change a plan that fits,
+  that a cut's new setups come from the uncut plan, and that each setup that's left out loses the
+  fewest pairs, as far as `require` lines allow. Others show that a full round gets no new setups
+  even if some saved ones are dropped, and that no limit makes a round slow.
+- **Printing.** The proofs stop at the numbers and lists that are to be printed. Tests cover turning
+  them into text, including the "change from" notes, and show that the lines that `--save` prints
+  read back as the same setups.
+- **The whole program.** Tests cover the command line, the exit codes and the handing of each
+  stage's result to the next, and they look for crashes.
 
-**Only tested,** beside the above: the command line and exit codes; that the search always passes
-those checks, and that nothing crashes; which spare planned setup goes first; that each setup that's
-left out loses the fewest pairs, as far as `require` lines allow; that a limit doesn't change a plan
-that fits, and that a cut's new setups come from the uncut plan; that a full round gets no new
-setups even if some saved ones are dropped; that required setups fit when they can; that no limit
-makes a round slow; that new numbers follow on in worksheet order; and that the list is short and
-the sharing good. Small random teams, limits and rounds are written out as files, with awkward
-names, spacing and order. Each has to read back the same, and every line of its printed plan is
+Many of these tests write small random teams, limits and rounds out as files, with awkward names,
+spacing and order. Each file has to read back the same, and every line of its printed plan is
 compared with what trying every setup gives.

@@ -1,15 +1,33 @@
 // Runs README.md's examples, as they're written there.
-import ./main { text_for }
+import server/scenarios { CommandResult, run_command }
+import ./main { text_for, with_tool }
 
 const readme: [u8] = embed "../README.md"
 
 const example: [u8] = embed "../examples/team.txt"
 
-fn readme_examples(heading: Str) -> List<Text> {
+fn readme_section(heading: Str) -> Text {
   sections = (readme.utf8() else panic("not UTF-8")).split_text("\n## ").list()
-  section = sections.first_where(text => text.starts_with(heading)) else panic("no such heading")
+  sections.first_where(text => text.starts_with(heading)) else panic("no such heading")
+}
+
+// The section's indented blocks.
+fn readme_examples(heading: Str) -> List<Text> {
+  section = readme_section(heading)
   blocks = section.split_text("\n\n").filter(block => block.starts_with("    "))
   blocks.map(block => "{block.replace("    ", "")}\n")
+}
+
+test "README.md's first plan runs as shown" with scenarios {
+  section = readme_section("A first plan")
+  [_, file, _, command, _, stdout, _] =
+    section.split_text("```\n").list() else panic("it has three fenced blocks")
+
+  arguments = command.trim().strip_prefix("tmp/main ") else panic("it runs the built program")
+  with_tool(() => {
+    scenarios.write_file("team.txt", file)
+    expect run_command(arguments) == CommandResult { stdout }
+  })
 }
 
 test "the example gives the plan that README.md says" {
